@@ -1,0 +1,23 @@
+# Notes
+
+## Open questions about the spec
+- **How sure is "confidently"?** The spec gives no level. The caller chooses one, and the default is
+  95%, for all the pairs together and however often the results are read.
+- **Does a recommendation have to be confident?** Here it doesn't. "Beats" means more wins than
+  losses so far, so there is always a recommendation. The outright winner and the circles rest on
+  confident results only.
+- **Which circles "prevent an outright winner"?** Here, those that the recommended option is caught
+  in, or that beat it directly or through other options. A circle among the losers isn't shown.
+- **Does a skipped showing take its turn in the alternation?** Here it does, and so does one that's
+  never answered, since the person saw that order.
+
+## Rules that must always hold
+1. My wins against you are your losses against me, and we have the same ties.
+2. An answer counts once, for the pair that it's about. A skip changes no wins, losses or ties, and
+   a refused report changes nothing.
+3. An option is called the outright winner only when it confidently beats every other.
+4. A pair is never shown in the same order twice running.
+5. No option beats more others than the recommended one does.
+6. Every circle that's shown is real, and if every option is confidently beaten, a circle is shown.
+7. Nobody is asked about a pair that's already decided, and there's a question to ask until the
+   result is settled.
