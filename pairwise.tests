@@ -1,0 +1,40 @@
+fn pair(first: Str, second: Str) -> Pair { Pair { first, second } }
+
+test "a study needs two or more options with different names" {
+  expect Study.new([]) fails :too_few_options
+  expect Study.new(["warm"]) fails :too_few_options
+  expect Study.new(["warm", "flat", "warm"]) fails :repeated_option("warm")
+  expect Study.new(["warm", "Warm", ""]).options == ["warm", "Warm", ""]
+}
+
+test "an answer counts for both options, whichever was shown first" {
+  var study = Study.new(["warm", "flat", "bright"])
+  study.report(pair("warm", "flat"), :first)
+  study.report(pair("flat", "warm"), :second)
+  study.report(pair("flat", "warm"), :first)
+  study.report(pair("flat", "warm"), :tie)
+  expect study.tally("warm", "flat") == Tally { wins: 2, losses: 1, ties: 1 }
+  expect study.tally("flat", "warm") == Tally { wins: 1, losses: 2, ties: 1 }
+  expect study.tally("warm", "bright") == Tally {}
+}
+
+test "a skip changes no wins, losses or ties" {
+  var study = Study.new(["warm", "flat"])
+  study.report(pair("warm", "flat"), :first)
+  study.report(pair("warm", "flat"), :skip)
+  expect study.tally("flat", "warm") == Tally { losses: 1, skips: 1 }
+}
+
+test "a report that isn't about two of the options is refused" {
+  var study = Study.new(["warm", "flat"])
+  expect study.report(pair("warm", "loud"), :first) fails :unknown_option("loud")
+  expect study.report(pair("loud", "warm"), :first) fails :unknown_option("loud")
+  expect study.report(pair("warm", "warm"), :tie) fails :repeated_option("warm")
+  expect study.tally("warm", "flat") == Tally {}
+}
+
+test "a problem says what was wrong" {
+  expect "{Problem.too_few_options}" == "a study needs at least two options"
+  expect "{Problem.repeated_option("warm")}" == `the option "warm" is given twice`
+  expect "{Problem.unknown_option("loud")}" == `the study has no option "loud"`
+}

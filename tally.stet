@@ -1,0 +1,20 @@
+// What people have said about one pair of options.
+
+// What a person said when they were shown two options.
+pub type Answer = first | second | tie | skip
+
+// How one option has fared against another.
+pub data Tally { wins: Size = 0, losses: Size = 0, ties: Size = 0, skips: Size = 0 }
+
+// The same results, as the other option sees them.
+pub fn Tally.mirrored(self) -> Tally { Tally { ..self, wins: @losses, losses: @wins } }
+
+// The tally of the option that was shown first, after one more answer.
+internal fn Tally.after(self, answer: Answer) -> Tally {
+  match answer {
+    :first => Tally { ..self, wins: @wins + 1 }
+    :second => Tally { ..self, losses: @losses + 1 }
+    :tie => Tally { ..self, ties: @ties + 1 }
+    :skip => Tally { ..self, skips: @skips + 1 }
+  }
+}
