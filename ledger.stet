@@ -1,16 +1,20 @@
 // The results for every pair of options. Options are numbered from 0.
 
+import ./bounds { Bounds, Confidence, evidence_needed }
 import ./tally { Answer, Tally }
 
 // Each pair is stored once, so its two sides can't disagree. For `lower < higher`, the pair is at
 // `rows[higher][lower]`, as `lower` sees it.
-pub type Ledger { rows: List<List<Tally>> }
+pub type Ledger { rows: List<List<Tally>>, pub readonly evidence: F64 }
   claim every higher, row in @rows { row.size == higher }
 
-pub fn Ledger.new(option_count: Size) -> Ledger {
+pub fn Ledger.new(option_count: Size, confidence: Confidence) -> Ledger {
   claim result.size() == option_count
 
-  Ledger { rows: List.filled_by(option_count, higher => List.filled(higher, Tally {})) }
+  Ledger {
+    rows: List.filled_by(option_count, higher => List.filled(higher, Tally {})),
+    evidence: evidence_needed(confidence, option_count),
+  }
 }
 
 // The number of options.
@@ -25,6 +29,12 @@ pub fn Ledger.tally(self, option: Int, other: Int) -> Tally {
   require @is_pair(option, other)
 
   if option < other { @rows[other][option] } else { @rows[option][other].mirrored() }
+}
+
+pub fn Ledger.bounds(self, option: Int, other: Int) -> Bounds {
+  require @is_pair(option, other)
+
+  Bounds.of(@tally(option, other), @evidence)
 }
 
 pub fn Ledger.record(edit self, first: Int, second: Int, answer: Answer) {

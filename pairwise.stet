@@ -2,10 +2,13 @@
 
 pub module
 
+import ./bounds
 import ./ledger { Ledger }
 import ./tally
 
 pub type Answer = tally.Answer
+pub type Bounds = bounds.Bounds
+pub type Confidence = bounds.Confidence
 pub type Tally = tally.Tally
 
 // Two options, in the order that they're shown.
@@ -28,8 +31,9 @@ pub type Study { pub readonly options: List<Text>, ledger: Ledger }
   claim @options.size >= 2 and @ledger.size() == @options.size
   claim are_distinct(@options)
 
-// Starts a study of two or more options, each with a different name.
-pub fn Study.new(take options: List<Text>) -> Study fails Problem {
+// Starts a study of two or more options, each with a different name. A higher confidence makes a
+// false result less likely, and takes more answers.
+pub fn Study.new(take options: List<Text>, confidence: Confidence = 0.95) -> Study fails Problem {
   claim succeeds == (old options.size >= 2 and are_distinct(old options))
   claim if succeeds { result.options == old options }
 
@@ -40,7 +44,7 @@ pub fn Study.new(take options: List<Text>) -> Study fails Problem {
     if options[..at].has(name) { fail :repeated_option(name) }
   }
 
-  Study { ledger: Ledger.new(options.size), options }
+  Study { ledger: Ledger.new(options.size, confidence), options }
 }
 
 // Records what a person said about a pair. Each call counts as another answer.
@@ -75,6 +79,15 @@ pub fn Study.tally(self, option: Str, other: Str) -> Tally fails Problem {
 
   (a, b) = @numbers(option, other)
   @ledger.tally(a, b)
+}
+
+// Bounds on the chance that `option` is preferred to `other`, with a tie counting as half. It
+// confidently beats `other` when the lower bound is above 0.5.
+pub fn Study.bounds(self, option: Str, other: Str) -> Bounds fails Problem {
+  claim succeeds == @is_pair(option, other)
+
+  (a, b) = @numbers(option, other)
+  @ledger.bounds(a, b)
 }
 
 // The ledger's numbers for two different options.

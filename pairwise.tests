@@ -38,3 +38,16 @@ test "a problem says what was wrong" {
   expect "{Problem.repeated_option("warm")}" == `the option "warm" is given twice`
   expect "{Problem.unknown_option("loud")}" == `the study has no option "loud"`
 }
+
+fn Study.report_many(edit self, first: Str, second: Str, answer: Answer, count: Int) {
+  for _ in 0..count { @report(pair(first, second), answer) }
+}
+
+test "the same answers give wider bounds at a higher confidence" {
+  var usual = Study.new(["warm", "flat"]), careful = Study.new(["warm", "flat"], 0.999)
+  usual.report_many("warm", "flat", :first, 12)
+  careful.report_many("warm", "flat", :first, 12)
+  expect careful.bounds("warm", "flat").low < 0.5 < usual.bounds("warm", "flat").low
+  expect usual.bounds("flat", "warm").high < 0.5
+  expect usual.bounds("warm", "loud") fails :unknown_option("loud")
+}

@@ -6,6 +6,12 @@ pub type Answer = first | second | tie | skip
 // How one option has fared against another.
 pub data Tally { wins: Size = 0, losses: Size = 0, ties: Size = 0, skips: Size = 0 }
 
+// The number of wins, losses and ties. A skip says nothing about the options, so it's left out.
+pub fn Tally.answers(self) -> Int { @wins + @losses + @ties }
+
+// How many more wins than losses there are, which is negative if there are fewer.
+pub fn Tally.lead(self) -> Int { @wins - @losses }
+
 // The same results, as the other option sees them.
 pub fn Tally.mirrored(self) -> Tally { Tally { ..self, wins: @losses, losses: @wins } }
 
