@@ -37,6 +37,17 @@ pub fn Ledger.bounds(self, option: Int, other: Int) -> Bounds {
   Bounds.of(@tally(option, other), @evidence)
 }
 
+// Whether `option` has won against `other` more often than it has lost.
+pub fn Ledger.beats(self, option: Int, other: Int) -> Bool {
+  @is_pair(option, other) and @tally(option, other).lead() > 0
+}
+
+pub fn Ledger.confidently_beats(self, option: Int, other: Int) -> Bool {
+  claim if result { @beats(option, other) }
+
+  @is_pair(option, other) and @bounds(option, other).low > 0.5
+}
+
 pub fn Ledger.record(edit self, first: Int, second: Int, answer: Answer) {
   require @is_pair(first, second)
 

@@ -4,6 +4,7 @@ pub module
 
 import ./bounds
 import ./ledger { Ledger }
+import ./ranking
 import ./tally
 
 pub type Answer = tally.Answer
@@ -90,6 +91,30 @@ pub fn Study.bounds(self, option: Str, other: Str) -> Bounds fails Problem {
   @ledger.bounds(a, b)
 }
 
+// The option that beats the most others so far, where to beat one is to have more wins than losses
+// against it. This is a best guess, however few answers there are.
+pub fn Study.recommendation(self) -> Text {
+  claim @options.has(result)
+  claim every option in @options { @win_count(option) <= @win_count(result) }
+
+  prove every at, option in @options { @win_count(option) == ranking.win_count(@ledger, at) } by {
+    wins_agree(self, at, @options.size)
+  }
+
+  @options[ranking.leader(ranking.scores(@ledger))]
+}
+
+// The option that confidently beats every other, if there is one.
+pub fn Study.outright_winner(self) -> Text? {
+  claim if result is some(winner) {
+    @options.has(winner) and @is_outright(winner)
+  } else {
+    every option in @options { not @is_outright(option) }
+  }
+
+  @options[try ranking.outright_winner(@ledger)]
+}
+
 // The ledger's numbers for two different options.
 fn Study.numbers(self, option: Str, other: Str) -> (Int, Int) fails Problem {
   a = @options.find(option) else fail :unknown_option(option)
@@ -104,6 +129,22 @@ pub spec fn Study.is_pair(self, a: Str, b: Str) -> Bool {
   @options.has(a) and @options.has(b) and a != b
 }
 
+pub spec fn Study.beats(self, option: Str, other: Str) -> Bool {
+  @tally(option, other) returns results and results.wins > results.losses
+}
+
+pub spec fn Study.confidently_beats(self, option: Str, other: Str) -> Bool {
+  @bounds(option, other) returns range and range.low > 0.5
+}
+
+pub spec fn Study.win_count(self, option: Str) -> Int {
+  @options.count(other => @beats(option, other))
+}
+
+pub spec fn Study.is_outright(self, option: Str) -> Bool {
+  every other in @options { other == option or @confidently_beats(option, other) }
+}
+
 pub spec fn Pair.is_of(self, a: Str, b: Str) -> Bool {
   (@first == a and @second == b) or (@first == b and @second == a)
 }
@@ -112,4 +153,14 @@ spec fn are_distinct(names: [Text]) -> Bool {
   every i in 0..names.size {
     every j in 0..i { names[i] != names[j] }
   }
+}
+
+// Counting an option's wins by name gives the same result as counting them by number.
+proof fn wins_agree(study: Study, at: Int, end: Int) {
+  require 0 <= at < study.options.size, 0 <= end <= study.options.size
+
+  claim study.options[..end].count(other => study.beats(study.options[at], other))
+    == range_list(0, end).count(other => study.ledger.beats(at, other))
+
+  if end > 0 { wins_agree(study, at, end - 1) }
 }

@@ -51,3 +51,44 @@ test "the same answers give wider bounds at a higher confidence" {
   expect usual.bounds("flat", "warm").high < 0.5
   expect usual.bounds("warm", "loud") fails :unknown_option("loud")
 }
+
+// A study of options with one-letter names. A result such as "ab" gives a that many wins over b.
+fn study_with(letters: Str, results: Str, wins: Int = 30) -> Study {
+  var study = Study.new(letters.char_list().map(letter => "{letter}"))
+  for names in results.words() { study.report_many(names[..1], names[1..], :first, wins) }
+  study
+}
+
+test "the recommendation beats the most others, however narrowly" {
+  var study = study_with("abcd", "ab", 100)
+  study.report(pair("c", "a"), :first)
+  study.report(pair("c", "d"), :first)
+  expect study.recommendation() == "c"
+}
+
+test "a draw goes to confident wins, then to strength, and then to the earlier option" {
+  var study = study_with("abcd", "")
+  expect study.recommendation() == "a"
+  study.report_many("b", "a", :first, 1)
+  study.report_many("c", "a", :first, 8)
+  expect study.recommendation() == "c"
+  study.report_many("d", "a", :first, 700)
+  study.report_many("d", "a", :second, 300)
+  expect study.recommendation() == "d"
+}
+
+test "the outright winner has to beat every other option confidently" {
+  var study = study_with("abc", "ba ca")
+  study.report_many("b", "c", :first, 11)  // With three options, it takes 12 straight wins.
+  expect study.recommendation() == "b" and study.outright_winner() is none
+  study.report(pair("b", "c"), :first)
+  expect study.outright_winner() == "b"
+  study.report(pair("b", "c"), :second)
+  expect study.outright_winner() is none
+}
+
+test "ties and skips make nobody the outright winner" {
+  var study = study_with("ab", "")
+  study.report_many("a", "b", each(Answer.tie, Answer.skip), 1000)
+  expect study.outright_winner() is none
+}

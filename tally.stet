@@ -12,6 +12,10 @@ pub fn Tally.answers(self) -> Int { @wins + @losses + @ties }
 // How many more wins than losses there are, which is negative if there are fewer.
 pub fn Tally.lead(self) -> Int { @wins - @losses }
 
+// The estimated chance of being preferred. It starts from one imaginary win and one imaginary loss,
+// so that it's 0.5 with no answers, and a single answer doesn't make it certain.
+pub fn Tally.estimate(self) -> F64 { 0.5 + F64(@lead()) / (2.0 * F64(@answers() + 2)) }
+
 // The same results, as the other option sees them.
 pub fn Tally.mirrored(self) -> Tally { Tally { ..self, wins: @losses, losses: @wins } }
 

@@ -1,0 +1,87 @@
+// Ranks the options by how many others they beat, which is their Copeland score. Unlike a rating,
+// that still means something when preferences run in circles.
+
+import ./ledger { Ledger }
+
+// How one option stands against all the others.
+pub data Score {
+  wins: Int,
+  confident_wins: Int,
+  // The others that haven't confidently beaten it, which is the most that it can hope to beat.
+  possible_wins: Int,
+  // The sum of its estimated chances against the others.
+  strength: F64,
+}
+
+pub fn scores(ledger: Ledger) -> List<Score> {
+  claim result.size == ledger.size()
+  claim every option, score in result { score.wins == win_count(ledger, option) }
+
+  List.filled_by(ledger.size(), option => score_of(ledger, option))
+}
+
+fn score_of(ledger: Ledger, option: Int) -> Score {
+  require 0 <= option < ledger.size()
+
+  claim result.wins == win_count(ledger, option)
+
+  var score = Score { wins: 0, confident_wins: 0, possible_wins: 0, strength: 0.0 }
+  for other in 0..ledger.size() {
+    if other == option { continue }
+    if ledger.beats(option, other) { score.wins += 1 }
+    if ledger.confidently_beats(option, other) { score.confident_wins += 1 }
+    if not ledger.confidently_beats(other, option) { score.possible_wins += 1 }
+    score.strength += ledger.tally(option, other).estimate()
+  }
+
+  score
+}
+
+// The option that beats the most others. A draw goes to the one with more confident wins, then to
+// the stronger one, and then to the earlier one.
+pub fn leader(scores: [Score]) -> Int {
+  require not scores.is_empty()
+
+  claim 0 <= result < scores.size
+  claim every score in scores { score.wins <= scores[result].wins }
+
+  var best = 0
+  for option, score in scores {
+    if score.outranks(scores[best]) { best = option }
+  }
+
+  best
+}
+
+fn Score.outranks(self, other: Score) -> Bool {
+  (@wins, @confident_wins, @strength) > (other.wins, other.confident_wins, other.strength)
+}
+
+// The option that confidently beats every other, if there is one.
+pub fn outright_winner(ledger: Ledger) -> Int? {
+  claim if result is some(winner) {
+    0 <= winner < ledger.size() and is_outright(ledger, winner)
+  } else {
+    every option in 0..ledger.size() { not is_outright(ledger, option) }
+  }
+
+  for option in 0..ledger.size() {
+    if is_outright(ledger, option) { return option }
+  }
+
+  none
+}
+
+fn is_outright(ledger: Ledger, option: Int) -> Bool {
+  require 0 <= option < ledger.size()
+
+  for other in 0..ledger.size() {
+    if other != option and not ledger.confidently_beats(option, other) { return false }
+  }
+
+  true
+}
+
+pub spec fn win_count(ledger: Ledger, option: Int) -> Int {
+  range_list(0, ledger.size()).count(other => ledger.beats(option, other))
+}
