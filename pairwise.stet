@@ -3,6 +3,7 @@
 pub module
 
 import ./bounds
+import ./circles
 import ./ledger { Ledger }
 import ./ranking
 import ./tally
@@ -14,6 +15,13 @@ pub type Tally = tally.Tally
 
 // Two options, in the order that they're shown.
 pub data Pair { first: Text, second: Text }
+
+// Three or more options. Each confidently beats the next, and the last confidently beats the first.
+pub data Circle { options: List<Text> }
+
+Circle is Shown {
+  fn text(self) -> Text { (@options + @options.first_items(1)).join(" > ") }
+}
 
 pub type Problem = too_few_options | repeated_option(Text) | unknown_option(Text)
 
@@ -113,6 +121,14 @@ pub fn Study.outright_winner(self) -> Text? {
   }
 
   @options[try ranking.outright_winner(@ledger)]
+}
+
+// The circles of preferences that prevent an outright winner: those that the recommended option is
+// in, or that beat it directly or through other options. Every option on such a circle appears at
+// least once, and a shortest circle through the recommended option comes first.
+pub fn Study.circles(self) -> List<Circle> {
+  found = circles.blocking(@ledger, ranking.leader(ranking.scores(@ledger)))
+  found.map(circle => Circle { options: circle.map(option => @options[option]) })
 }
 
 // The ledger's numbers for two different options.

@@ -92,3 +92,33 @@ test "ties and skips make nobody the outright winner" {
   study.report_many("a", "b", each(Answer.tie, Answer.skip), 1000)
   expect study.outright_winner() is none
 }
+
+fn Study.circle_texts(self) -> List<Text> { @circles().map(circle => "{circle}") }
+
+test "a circle at the top is shown, starting from the recommended option" {
+  study = study_with("abcd", "ab bc ca ad bd cd bc")
+  expect study.outright_winner() is none and study.recommendation() == "b"
+  expect study.circle_texts() == ["b > c > a > b"]
+}
+
+test "a circle among the losers isn't shown" {
+  var study = study_with("abcd", "bc cd db")
+  study.report_many("a", "b", :first, each(1, 30))
+  for other in ["c", "d"] { study.report_many("a", other, :first, each(1, 30)) }
+  expect study.circles() == []
+}
+
+test "a circle that could be luck isn't shown" {
+  expect study_with("abc", "ab bc ca", wins: 5).circles() == []
+}
+
+test "a circle can be longer than three, and there can be several" {
+  expect study_with("abcd", "ab bc cd da").circle_texts() == ["a > b > c > d > a"]
+  expect study_with("abcde", "ab bc ca ad de ea").circle_texts()
+    == ["a > b > c > a", "d > e > a > d"]
+}
+
+test "a circle that beats the recommended option is shown" {
+  study = study_with("abcdefg", "ab ac ad ea ef fg ge")
+  expect study.recommendation() == "a" and study.circle_texts() == ["e > f > g > e"]
+}
