@@ -131,6 +131,11 @@ pub fn Study.circles(self) -> List<Circle> {
   found.map(circle => Circle { options: circle.map(option => @options[option]) })
 }
 
+// Whether there are enough answers: no option can beat more others than the recommended one, which
+// is either the outright winner or caught in a circle. A study whose best options are exactly as
+// good as each other may never settle.
+pub fn Study.is_settled(self) -> Bool { ranking.is_settled(ranking.scores(@ledger)) }
+
 // The ledger's numbers for two different options.
 fn Study.numbers(self, option: Str, other: Str) -> (Int, Int) fails Problem {
   a = @options.find(option) else fail :unknown_option(option)

@@ -122,3 +122,17 @@ test "a circle that beats the recommended option is shown" {
   study = study_with("abcdefg", "ab ac ad ea ef fg ge")
   expect study.recommendation() == "a" and study.circle_texts() == ["e > f > g > e"]
 }
+
+test "a study is settled by an outright winner, or by a circle that nobody can overtake" {
+  expect study_with("abcd", "ab ac ad").is_settled()
+  expect study_with("abcd", "ab bc ca ad bd cd").is_settled()
+}
+
+test "a study isn't settled while another option could still beat more" {
+  expect not study_with("ab", "").is_settled()
+  expect not study_with("abcd", "ab bc ca").is_settled()
+}
+
+test "a study isn't settled while the best option could still win outright" {
+  expect not study_with("abcd", "ab ac bd").is_settled()
+}

@@ -57,6 +57,20 @@ fn Score.outranks(self, other: Score) -> Bool {
   (@wins, @confident_wins, @strength) > (other.wins, other.confident_wins, other.strength)
 }
 
+// Whether no other option can overtake the leader, and it's known whether the leader wins outright.
+pub fn is_settled(scores: [Score]) -> Bool {
+  require not scores.is_empty()
+
+  best = leader(scores)
+  floor = scores[best].confident_wins
+  for option, score in scores {
+    if option != best and score.possible_wins > floor { return false }
+  }
+
+  other_count = scores.size - 1
+  floor == other_count or scores[best].possible_wins < other_count
+}
+
 // The option that confidently beats every other, if there is one.
 pub fn outright_winner(ledger: Ledger) -> Int? {
   claim if result is some(winner) {

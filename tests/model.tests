@@ -78,9 +78,23 @@ fn check_circles(study: Study) {
   if options.all(b => options.any(a => surely_beats(study, a, b))) { expect circles != [] }
 }
 
+fn check_settled(study: Study) {
+  options = study.options
+  best = study.recommendation()
+  sure_wins = options.count(b => surely_beats(study, best, b))
+  is_safe = options.all(a => {
+    a == best or options.count(b => a != b and not surely_beats(study, b, a)) <= sure_wins
+  })
+
+  is_explained =
+    study.outright_winner() == best or study.circles().any(circle => circle.options.has(best))
+  expect study.is_settled() == (is_safe and is_explained)
+}
+
 fn check(study: Study) {
   check_winners(study)
   check_circles(study)
+  check_settled(study)
 }
 
 test "every study of three options agrees with the model" {
