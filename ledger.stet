@@ -3,16 +3,18 @@
 import ./bounds { Bounds, Confidence, evidence_needed }
 import ./tally { Answer, Tally }
 
+type Entry { tally: Tally = Tally {}, showings: Size = 0 }
+
 // Each pair is stored once, so its two sides can't disagree. For `lower < higher`, the pair is at
 // `rows[higher][lower]`, as `lower` sees it.
-pub type Ledger { rows: List<List<Tally>>, pub readonly evidence: F64 }
+pub type Ledger { rows: List<List<Entry>>, pub readonly evidence: F64 }
   claim every higher, row in @rows { row.size == higher }
 
 pub fn Ledger.new(option_count: Size, confidence: Confidence) -> Ledger {
   claim result.size() == option_count
 
   Ledger {
-    rows: List.filled_by(option_count, higher => List.filled(higher, Tally {})),
+    rows: List.filled_by(option_count, higher => List.filled(higher, Entry {})),
     evidence: evidence_needed(confidence, option_count),
   }
 }
@@ -28,7 +30,15 @@ pub fn Ledger.is_pair(self, a: Int, b: Int) -> Bool {
 pub fn Ledger.tally(self, option: Int, other: Int) -> Tally {
   require @is_pair(option, other)
 
-  if option < other { @rows[other][option] } else { @rows[option][other].mirrored() }
+  tally = @entry(option, other).tally
+  if option < other { tally } else { tally.mirrored() }
+}
+
+// How many times the pair has been handed out, in either order.
+pub fn Ledger.showings(self, a: Int, b: Int) -> Size {
+  require @is_pair(a, b)
+
+  @entry(a, b).showings
 }
 
 pub fn Ledger.bounds(self, option: Int, other: Int) -> Bounds {
@@ -48,13 +58,38 @@ pub fn Ledger.confidently_beats(self, option: Int, other: Int) -> Bool {
   @is_pair(option, other) and @bounds(option, other).low > 0.5
 }
 
+// Whether these are two options of which neither confidently beats the other.
+pub fn Ledger.is_open(self, a: Int, b: Int) -> Bool {
+  @is_pair(a, b) and not @confidently_beats(a, b) and not @confidently_beats(b, a)
+}
+
 pub fn Ledger.record(edit self, first: Int, second: Int, answer: Answer) {
   require @is_pair(first, second)
 
   tally = @tally(first, second).after(answer)
-  if first < second {
-    @rows[second][first] = tally
-  } else {
-    @rows[first][second] = tally.mirrored()
-  }
+  @entry(first, second).tally = if first < second { tally } else { tally.mirrored() }
+}
+
+// Whether `option` is to be shown first, the next time that it's shown with `other`. The options'
+// numbers decide who starts, so that each option starts first in about half of its pairs.
+pub fn Ledger.goes_first(self, option: Int, other: Int) -> Bool {
+  require @is_pair(option, other)
+
+  is_lowers_turn = (option + other + @showings(option, other)) % 2 == 1
+  is_lowers_turn == (option < other)
+}
+
+// Counts a showing of two options, and returns them in the order to show them.
+pub fn Ledger.show(edit self, a: Int, b: Int) -> (Int, Int) {
+  require @is_pair(a, b)
+
+  order = if @goes_first(a, b) { (a, b) } else { (b, a) }
+  @entry(a, b).showings += 1
+  order
+}
+
+fn Ledger.entry(self, a: Int, b: Int) -> edit Entry {
+  require @is_pair(a, b)
+
+  @rows[max(a, b)][min(a, b)]
 }

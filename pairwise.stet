@@ -3,6 +3,7 @@
 pub module
 
 import ./bounds
+import ./choice
 import ./circles
 import ./ledger { Ledger }
 import ./ranking
@@ -56,6 +57,36 @@ pub fn Study.new(take options: List<Text>, confidence: Confidence = 0.95) -> Stu
   Study { ledger: Ledger.new(options.size, confidence), options }
 }
 
+// Chooses the two options to show next, or returns none if the study is settled. Each call counts
+// as a showing, so the pair comes the other way round next time, whether or not it's answered.
+pub fn Study.next_pair(edit self) -> Pair? {
+  claim (result is none) == (old self).is_settled()
+  claim if result is none { identical(self, old self) }
+  claim @options == old @options
+
+  claim if result is some(pair) {
+    @is_pair(pair.first, pair.second)
+      and not (old self).confidently_beats(pair.first, pair.second)
+      and not (old self).confidently_beats(pair.second, pair.first)
+      and (old self).goes_first(pair.first, pair.second)
+  }
+
+  // No results change, and only the pair that's shown changes its order.
+  claim every a in @options {
+    every b in @options {
+      if a != b {
+        is_shown = result is some(pair) and pair.is_of(a, b)
+        @tally(a, b) == (old self).tally(a, b)
+          and (@goes_first(a, b) != (old self).goes_first(a, b)) == is_shown
+      }
+    }
+  }
+
+  duel = try choice.next_duel(@ledger)
+  (first, second) = @ledger.show(duel.champion, duel.challenger)
+  Pair { first: @options[first], second: @options[second] }
+}
+
 // Records what a person said about a pair. Each call counts as another answer.
 pub fn Study.report(edit self, pair: Pair, answer: Answer) fails Problem {
   claim succeeds == @is_pair(pair.first, pair.second)
@@ -76,6 +107,10 @@ pub fn Study.report(edit self, pair: Pair, answer: Answer) fails Problem {
     every b in @options {
       if a != b and not pair.is_of(a, b) { @tally(a, b) == (old self).tally(a, b) }
     }
+  }
+
+  claim every a in @options {
+    every b in @options { @goes_first(a, b) == (old self).goes_first(a, b) }
   }
 
   (first, second) = @numbers(pair.first, pair.second)
@@ -156,6 +191,11 @@ pub spec fn Study.beats(self, option: Str, other: Str) -> Bool {
 
 pub spec fn Study.confidently_beats(self, option: Str, other: Str) -> Bool {
   @bounds(option, other) returns range and range.low > 0.5
+}
+
+// Whether `option` will come first, the next time that it's shown with `other`.
+pub spec fn Study.goes_first(self, option: Str, other: Str) -> Bool {
+  @numbers(option, other) returns (a, b) and @ledger.goes_first(a, b)
 }
 
 pub spec fn Study.win_count(self, option: Str) -> Int {

@@ -136,3 +136,45 @@ test "a study isn't settled while another option could still beat more" {
 test "a study isn't settled while the best option could still win outright" {
   expect not study_with("abcd", "ab ac bd").is_settled()
 }
+
+// The next pair of a study with one-letter names, such as "ab".
+fn Study.ask(edit self) -> Text {
+  shown = @next_pair() else return "none"
+  shown.first + shown.second
+}
+
+test "a pair's order alternates, whether it's answered, skipped or left open" {
+  var study = study_with("ab", "")
+  answer = each(some(Answer.first), some(Answer.tie), some(Answer.skip), none)
+  for expected in ["ab", "ba", "ab", "ba"] {
+    expect study.ask() == expected
+    if answer is some(given) { study.report(pair(expected[..1], expected[1..]), given) }
+  }
+}
+
+test "questions that are open at once cover every pair, with each option first as often" {
+  var study = study_with("abcde", "")
+  asked = List.filled_by(10, _ => study.ask())
+  expect Set.of(asked.map(names => names.char_list().sorted())).size == 10
+  expect study.options.all(option => asked.count(names => names.starts_with(option)) == 2)
+}
+
+test "the option with nothing against it meets the challenger that has come closest" {
+  var study = study_with("abcd", "da db bc ab", wins: 6)
+  study.report_many("d", "c", :first, 4)
+  study.report_many("d", "c", :second, 2)
+  expect study.ask() is "cd" | "dc"
+}
+
+test "a pair that's skipped gives way to another" {
+  var study = study_with("abc", "")
+  study.report(pair("a", "b"), :skip)
+  expect study.ask() is not "ab" | "ba"
+}
+
+test "a settled study asks nothing, until more reports unsettle it" {
+  var study = study_with("abc", "ab ac")
+  expect study.next_pair() is none
+  study.report_many("b", "a", :first, 25)
+  expect study.ask() is "bc" | "cb"  // Now b is back in the running, and it has never met c.
+}

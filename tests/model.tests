@@ -91,10 +91,18 @@ fn check_settled(study: Study) {
   expect study.is_settled() == (is_safe and is_explained)
 }
 
+fn check_next_pair(take study: Study) {
+  expect study.is_settled() == (study.next_pair() is none)
+  pair = study.next_pair() else return
+  expect not surely_beats(study, pair.first, pair.second)
+  expect not surely_beats(study, pair.second, pair.first)
+}
+
 fn check(study: Study) {
   check_winners(study)
   check_circles(study)
   check_settled(study)
+  check_next_pair(study)
 }
 
 test "every study of three options agrees with the model" {
