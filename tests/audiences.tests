@@ -1,0 +1,156 @@
+// Runs whole studies on simulated people whose true preferences are known. Options are named by
+// their numbers.
+
+import pairwise { Answer, Pair, Study }
+import random { Rng }
+
+// The options are listed in a random order, so that no test depends on where the best one is.
+fn new_study(option_count: Size, edit rng: Rng) -> Study {
+  var options = List.filled_by(option_count, number => "{number}")
+  rng.shuffle(edit options)
+  Study.new(options)
+}
+
+fn number(name: Str) -> Int {
+  name.to_int() else panic("options are named by their numbers")
+}
+
+// Asks until the study is settled or the budget is spent, and returns the number of questions.
+fn run(edit study: Study, budget: Int, answer: fn(Int, Int) -> Answer) -> Int {
+  for asked in 0..budget {
+    pair = study.next_pair() else return asked
+    study.report(pair, answer(number(pair.first), number(pair.second)))
+  }
+
+  budget
+}
+
+fn choose(edit rng: Rng, chance_of_first: F64) -> Answer {
+  if rng.chance(chance_of_first) { :first } else { :second }
+}
+
+// A lower number is better, and wins about two times in three against the next one.
+fn ladder(first: Int, second: Int) -> F64 { 1.0 / (1.0 + (0.7 * F64(first - second)).exp()) }
+
+// The same, except that 2 beats 0, which makes a circle of the top three.
+fn circular(first: Int, second: Int) -> F64 {
+  match (first, second) {
+    (2, 0) => 0.75
+    (0, 2) => 0.25
+    else => ladder(first, second)
+  }
+}
+
+test "the best option is found, in under a third of the questions that taking turns needs" {
+  var rng = random.new(1), chosen_total = 0, turns_total = 0
+  for _ in 0..5 {
+    var study = new_study(10, edit rng)
+    chosen_total += run(edit study, 5000, (a, b) => choose(edit rng, ladder(a, b)))
+    expect study.outright_winner() == "0"
+
+    var turns = new_study(10, edit rng)
+    while not turns.is_settled() {
+      for a in 0..10 {
+        for b in 0..a {
+          if turns.bounds("{a}", "{b}").low > 0.5 or turns.bounds("{b}", "{a}").low > 0.5 {
+            continue
+          }
+
+          turns.report(Pair { first: "{a}", second: "{b}" }, choose(edit rng, ladder(a, b)))
+          turns_total += 1
+        }
+      }
+    }
+  }
+
+  expect 3 * chosen_total < turns_total
+}
+
+test "a circle at the top is found, and nobody is called the outright winner" {
+  var rng = random.new(each(0..5)), study = new_study(6, edit rng)
+  _ = run(edit study, 5000, (a, b) => choose(edit rng, circular(a, b)))
+  expect study.is_settled() and study.outright_winner() is none
+  expect study.circles().map(circle => circle.options.sorted()) == [["0", "1", "2"]]
+}
+
+test "equal options seldom produce a winner, though the study is checked after every answer" {
+  var rng = random.new(1), false_winners = 0
+  for _ in 0..200 {
+    var study = new_study(2, edit rng)
+    if run(edit study, 300, (_, _) => choose(edit rng, 0.5)) < 300 { false_winners += 1 }
+  }
+
+  expect false_winners <= 10  // That's 5% of the studies.
+}
+
+test "someone who always picks the same side makes no winner" {
+  var rng = random.new(1), study = new_study(4, edit rng)
+  side = each(Answer.first, Answer.second)
+  expect run(edit study, 1000, (_, _) => side) == 1000
+  expect study.outright_winner() is none and study.circles() == []
+}
+
+test "an unbeaten option that only ties doesn't hide one that beats more" {
+  var rng = random.new(each(0..3)), study = new_study(6, edit rng)
+
+  // Option 0 beats 1 and ties with the rest, while 1 beats four options.
+  _ = run(edit study, 600, (a, b) => {
+    if min(a, b) == 0 and max(a, b) > 1 { :tie } else if a < b { :first } else { :second }
+  })
+
+  expect study.recommendation() == "1"
+  expect ["2", "3", "4", "5"].all(other => study.bounds("1", other).low > 0.5)
+}
+
+// Such a study never settles, since the skipped option could still be the best. So once the others
+// are sorted out, every question is about that one.
+test "an option that's always skipped takes few questions while there are others to ask" {
+  var rng = random.new(each(0..3)), study = new_study(6, edit rng)
+  var skips = 0, skips_before_last_answer = 0
+  _ = run(edit study, 2000, (a, b) => {
+    if a == 5 or b == 5 {
+      skips += 1
+      return :skip
+    }
+
+    skips_before_last_answer = skips
+    choose(edit rng, circular(a, b))
+  })
+
+  expect skips_before_last_answer < 90
+  expect study.circles().size == 1 and not study.is_settled()
+}
+
+test "the best option is found despite ties, skips and a liking for the first side" {
+  var rng = random.new(each(0..3)), study = new_study(5, edit rng)
+  _ = run(edit study, 20_000, (a, b) => match rng.below(10) {
+    0 | 1 => :tie
+    2 | 3 => :skip
+    4 => :first
+    else => choose(edit rng, ladder(a, b))
+  })
+
+  expect study.outright_winner() == "0"
+}
+
+test "eight people can have questions open at once, and answer in any order or never" {
+  var rng = random.new(each(0..3)), study = new_study(5, edit rng)
+  var open = List<Pair>(), last_shown = Map<(Int, Int), Pair>(), answered = 0
+  for _ in 0..5000 {
+    pair = study.next_pair() else break
+    (a, b) = (number(pair.first), number(pair.second))
+    expect last_shown.put((min(a, b), max(a, b)), pair) != pair
+    open.push(pair)
+    if open.size < 8 { continue }
+
+    done = open.swap_remove(rng.below(open.size))
+    if rng.chance(0.1) { continue }
+    study.report(done, choose(edit rng, ladder(number(done.first), number(done.second))))
+    answered += 1
+  }
+
+  expect study.outright_winner() == "0"
+  wins =
+    study.options.sum(a => study.options.sum(b => if a == b { 0 } else { study.tally(a, b).wins }))
+  expect wins == answered
+}
