@@ -7,7 +7,11 @@ type Entry { tally: Tally = Tally {}, showings: Size = 0 }
 
 // Each pair is stored once, so its two sides can't disagree. For `lower < higher`, the pair is at
 // `rows[higher][lower]`, as `lower` sees it.
-pub type Ledger { rows: List<List<Entry>>, pub readonly evidence: F64 }
+pub type Ledger {
+  rows: List<List<Entry>>,
+  pub readonly confidence: Confidence,
+  pub readonly evidence: F64,
+}
   claim every higher, row in @rows { row.size == higher }
 
 pub fn Ledger.new(option_count: Size, confidence: Confidence) -> Ledger {
@@ -15,6 +19,7 @@ pub fn Ledger.new(option_count: Size, confidence: Confidence) -> Ledger {
 
   Ledger {
     rows: List.filled_by(option_count, higher => List.filled(higher, Entry {})),
+    confidence,
     evidence: evidence_needed(confidence, option_count),
   }
 }
@@ -86,6 +91,13 @@ pub fn Ledger.show(edit self, a: Int, b: Int) -> (Int, Int) {
   order = if @goes_first(a, b) { (a, b) } else { (b, a) }
   @entry(a, b).showings += 1
   order
+}
+
+// Puts back a pair that was saved. The tally is as `lower` sees it.
+pub fn Ledger.restore(edit self, lower: Int, higher: Int, tally: Tally, showings: Size) {
+  require 0 <= lower < higher < @size()
+
+  @rows[higher][lower] = Entry { tally, showings }
 }
 
 fn Ledger.entry(self, a: Int, b: Int) -> edit Entry {

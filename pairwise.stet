@@ -2,16 +2,21 @@
 
 pub module
 
+import json { Json }
+
 import ./bounds
 import ./choice
 import ./circles
 import ./ledger { Ledger }
 import ./ranking
+import ./saved
 import ./tally
 
 pub type Answer = tally.Answer
 pub type Bounds = bounds.Bounds
 pub type Confidence = bounds.Confidence
+pub type SavedPair = saved.SavedPair
+pub type SavedStudy = saved.SavedStudy
 pub type Tally = tally.Tally
 
 // Two options, in the order that they're shown.
@@ -47,14 +52,21 @@ pub fn Study.new(take options: List<Text>, confidence: Confidence = 0.95) -> Stu
   claim succeeds == (old options.size >= 2 and are_distinct(old options))
   claim if succeeds { result.options == old options }
 
-  if options.size < 2 { fail :too_few_options }
+  if problem_with(options) is some(problem) { fail problem }
+  Study { ledger: Ledger.new(options.size, confidence), options }
+}
+
+fn problem_with(options: [Text]) -> Problem? {
+  claim (result is none) == (options.size >= 2 and are_distinct(options))
+
+  if options.size < 2 { return :too_few_options }
   for at, name in options {
     invariant are_distinct(options[..at])
 
-    if options[..at].has(name) { fail :repeated_option(name) }
+    if options[..at].has(name) { return :repeated_option(name) }
   }
 
-  Study { ledger: Ledger.new(options.size, confidence), options }
+  none
 }
 
 // Chooses the two options to show next, or returns none if the study is settled. Each call counts
@@ -177,6 +189,22 @@ fn Study.numbers(self, option: Str, other: Str) -> (Int, Int) fails Problem {
   b = @options.find(other) else fail :unknown_option(other)
   if a == b { fail :repeated_option(option) }
   (a, b)
+}
+
+// A study can be saved by itself, or as a field of the caller's own type.
+pub Study is Json { is_saved = true }
+
+pub Study is StandIn {
+  fn stand_in(self) -> SavedStudy {
+    SavedStudy { options: @options, confidence: @ledger.confidence, pairs: saved.pairs_of(@ledger) }
+  }
+
+  rejection = "must have two or more different options, and counts of at most 2^53 for each pair"
+
+  fn from_stand_in(take form: SavedStudy) -> Study? {
+    if problem_with(form.options) is not none { return none }
+    Study { ledger: try saved.ledger_of(form), options: form.options }
+  }
 }
 
 // The claims above are written in terms of these definitions.

@@ -1,0 +1,60 @@
+import json
+import pairwise { Answer, Pair, Study }
+
+const sample = `{"options":["warm","flat"],"confidence":0.9,"pairs":[[],[`
+  + `{"wins":1,"losses":2,"ties":0,"skips":1,"showings":1}]]}`
+
+test "the saved form stays as it is" {
+  var study = Study.new(["warm", "flat"], confidence: 0.9)
+  expect study.next_pair() == Pair { first: "warm", second: "flat" }
+  for answer in [Answer.first, :first, :second, :skip] {
+    study.report(Pair { first: "flat", second: "warm" }, answer)
+  }
+
+  expect json.encode(study) == sample
+  var restored = json.decode<Study>(sample)
+  expect restored.next_pair() == Pair { first: "flat", second: "warm" }
+}
+
+test "a study that's saved at every step goes the same way as one that isn't" (answers: [Answer?]) {
+  var kept = Study.new(["a", "b", "c", "d"], confidence: 0.6), restored = copy kept
+  for answer in answers {
+    restored = json.decode<Study>(json.encode(restored))
+    pair = kept.next_pair()
+    expect restored.next_pair() == pair
+    if pair is some(shown) and answer is some(given) {
+      kept.report(shown, given)
+      restored.report(shown, given)
+      expect restored.bounds(shown.first, shown.second) == kept.bounds(shown.first, shown.second)
+    }
+  }
+
+  expect json.encode(restored) == json.encode(kept)
+}
+
+test "a damaged study is refused" {
+  (good, bad) = each(
+    (`"flat"`, `"warm"`),
+    (`"flat"`, `"flat","loud"`),
+    (`[[],[`, `[[`),
+    (`}]]`, `},{"wins":0,"losses":0,"ties":0,"skips":0,"showings":0}]]`),
+    (`0.9`, `1`),
+    (`0.9`, `0`),
+    (`"wins"`, `"wons"`),
+    (`"wins":1`, `"wins":-1`),
+    (`"wins":1`, `"wins":9007199254740993`),
+  )
+
+  expect json.decode<Study>(sample.replace(good, bad)) fails json.Error { .. }
+}
+
+test "a study of one option is refused" {
+  expect json.try_decode<Study>(`{"options":["warm"],"confidence":0.9,"pairs":[[]]}`) is none
+}
+
+test "the largest counts can be restored and added to" {
+  var study = json.decode<Study>(sample.replace(":1", ":9007199254740992"))
+  expect study.outright_winner() == "warm"
+  study.report(Pair { first: "warm", second: "flat" }, :first)
+  expect study.tally("warm", "flat").wins == 9_007_199_254_740_993
+}
