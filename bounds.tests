@@ -44,7 +44,7 @@ test "bounds that are read after every answer are seldom ever wrong" {
   for _ in 0..400 {
     var tally = Tally {}
     for _ in 0..500 {
-      tally = tally.after(if rng.chance(chance) { :first } else { :second })
+      tally.add(if rng.chance(chance) { :first } else { :second })
       bounds = for_two_options(tally)
       if not bounds.low <= chance <= bounds.high {
         wrong_runs += 1

@@ -26,14 +26,18 @@ pub fn next_duel(ledger: Ledger) -> Duel? {
   if ranking.is_settled(scores) { return none }
 
   // An option is out of the running once it can't hope for more wins than another is sure of.
-  var most_confident_wins = 0
-  for score in scores {
-    most_confident_wins = max(most_confident_wins, score.confident_wins)
-  }
-
+  most_confident_wins = ranking.most_confident_wins(scores)
   var best: Duel? = none, best_value = 0.0
   for champion, score in scores {
+    invariant if best is some(duel) {
+      ledger.is_open(duel.champion, duel.challenger)
+    } else {
+      every done in scores[..champion] { done.possible_wins <= most_confident_wins }
+    }
+
     if score.possible_wins <= most_confident_wins { continue }
+    prove ranking.is_score_of(ledger, champion, score)
+    prove score.possible_wins > score.confident_wins
     challenger = best_challenger(ledger, champion) else continue
     value = promise(ledger, champion) + information(ledger, champion, challenger)
     if best is none or value > best_value {
@@ -42,11 +46,15 @@ pub fn next_duel(ledger: Ledger) -> Duel? {
     }
   }
 
-  best else panic("a study that isn't settled has a contender with an open pair")
+  best
 }
 
 fn best_challenger(ledger: Ledger, champion: Int) -> Int? {
-  claim if result is some(challenger) { ledger.is_open(champion, challenger) }
+  claim if result is some(challenger) {
+    ledger.is_open(champion, challenger)
+  } else {
+    every other in 0..ledger.size() { not ledger.is_open(champion, other) }
+  }
 
   var best: Int? = none, best_value = 0.0
   for challenger in 0..ledger.size() {

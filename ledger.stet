@@ -71,7 +71,8 @@ pub fn Ledger.is_open(self, a: Int, b: Int) -> Bool {
 pub fn Ledger.record(edit self, first: Int, second: Int, answer: Answer) {
   require @is_pair(first, second)
 
-  tally = @tally(first, second).after(answer)
+  var tally = @tally(first, second)
+  tally.add(answer)
   @entry(first, second).tally = if first < second { tally } else { tally.mirrored() }
 }
 
@@ -103,5 +104,5 @@ pub fn Ledger.restore(edit self, lower: Int, higher: Int, tally: Tally, showings
 fn Ledger.entry(self, a: Int, b: Int) -> edit Entry {
   require @is_pair(a, b)
 
-  @rows[max(a, b)][min(a, b)]
+  @rows[max(a, b)].get(min(a, b)) else panic("each row has an entry for every lower option")
 }

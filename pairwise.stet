@@ -2,6 +2,8 @@
 
 pub module
 
+must only panic explicitly
+
 import json { Json }
 
 import ./bounds
@@ -51,6 +53,11 @@ pub type Study { pub readonly options: List<Text>, ledger: Ledger }
 pub fn Study.new(take options: List<Text>, confidence: Confidence = 0.95) -> Study fails Problem {
   claim succeeds == (old options.size >= 2 and are_distinct(old options))
   claim if succeeds { result.options == old options }
+  claim if succeeds {
+    every a in result.options {
+      every b in result.options { a == b or result.tally(a, b) == Tally {} }
+    }
+  }
 
   if problem_with(options) is some(problem) { fail problem }
   Study { ledger: Ledger.new(options.size, confidence), options }
@@ -174,8 +181,9 @@ pub fn Study.outright_winner(self) -> Text? {
 // in, or that beat it directly or through other options. Every option on such a circle appears at
 // least once, and a shortest circle through the recommended option comes first.
 pub fn Study.circles(self) -> List<Circle> {
-  found = circles.blocking(@ledger, ranking.leader(ranking.scores(@ledger)))
-  found.map(circle => Circle { options: circle.map(option => @options[option]) })
+  circles.blocking(@ledger, ranking.leader(ranking.scores(@ledger))).map(circle => Circle {
+    options: circle.map(option => @options.get(option) else panic("a circle is made of options")),
+  })
 }
 
 // Whether there are enough answers: no option can beat more others than the recommended one, which

@@ -15,7 +15,7 @@ pub data Score {
 
 pub fn scores(ledger: Ledger) -> List<Score> {
   claim result.size == ledger.size()
-  claim every option, score in result { score.wins == win_count(ledger, option) }
+  claim every option, score in result { is_score_of(ledger, option, score) }
 
   List.filled_by(ledger.size(), option => score_of(ledger, option))
 }
@@ -23,10 +23,16 @@ pub fn scores(ledger: Ledger) -> List<Score> {
 fn score_of(ledger: Ledger, option: Int) -> Score {
   require 0 <= option < ledger.size()
 
-  claim result.wins == win_count(ledger, option)
+  claim is_score_of(ledger, option, result)
 
   var score = Score { wins: 0, confident_wins: 0, possible_wins: 0, strength: 0.0 }
   for other in 0..ledger.size() {
+    invariant score.wins == range_list(0, other).count(done => ledger.beats(option, done))
+    invariant 0 <= score.confident_wins <= score.wins <= score.possible_wins
+    invariant score.possible_wins <= other - Int(option < other)
+    invariant (score.possible_wins > score.confident_wins)
+      == any done in 0..other { ledger.is_open(option, done) }
+
     if other == option { continue }
     if ledger.beats(option, other) { score.wins += 1 }
     if ledger.confidently_beats(option, other) { score.confident_wins += 1 }
@@ -43,7 +49,9 @@ pub fn leader(scores: [Score]) -> Int {
   require not scores.is_empty()
 
   claim 0 <= result < scores.size
-  claim every score in scores { score.wins <= scores[result].wins }
+  claim every score in scores {
+    (score.wins, score.confident_wins) <= (scores[result].wins, scores[result].confident_wins)
+  }
 
   var best = 0
   for option, score in scores {
@@ -55,6 +63,17 @@ pub fn leader(scores: [Score]) -> Int {
 
 fn Score.outranks(self, other: Score) -> Bool {
   (@wins, @confident_wins, @strength) > (other.wins, other.confident_wins, other.strength)
+}
+
+pub fn most_confident_wins(scores: [Score]) -> Int {
+  require not scores.is_empty()
+
+  claim every score in scores { score.confident_wins <= result }
+  claim any score in scores { score.confident_wins == result }
+
+  var most = scores[0].confident_wins
+  for score in scores { most = max(most, score.confident_wins) }
+  most
 }
 
 // Whether no other option can overtake the leader, and it's known whether the leader wins outright.
@@ -94,6 +113,14 @@ fn is_outright(ledger: Ledger, option: Int) -> Bool {
   }
 
   true
+}
+
+// An option can only hope for more wins than it's sure of if one of its pairs is still open.
+pub spec fn is_score_of(ledger: Ledger, option: Int, score: Score) -> Bool {
+  score.wins == win_count(ledger, option)
+    and 0 <= score.confident_wins <= score.wins <= score.possible_wins < ledger.size()
+    and (score.possible_wins > score.confident_wins)
+      == any other in 0..ledger.size() { ledger.is_open(option, other) }
 }
 
 pub spec fn win_count(ledger: Ledger, option: Int) -> Int {

@@ -19,12 +19,12 @@ pub fn Tally.estimate(self) -> F64 { 0.5 + F64(@lead()) / (2.0 * F64(@answers() 
 // The same results, as the other option sees them.
 pub fn Tally.mirrored(self) -> Tally { Tally { ..self, wins: @losses, losses: @wins } }
 
-// The tally of the option that was shown first, after one more answer.
-internal fn Tally.after(self, answer: Answer) -> Tally {
+// Adds an answer to the tally of the option that was shown first.
+internal fn Tally.add(edit self, answer: Answer) {
   match answer {
-    :first => Tally { ..self, wins: @wins + 1 }
-    :second => Tally { ..self, losses: @losses + 1 }
-    :tie => Tally { ..self, ties: @ties + 1 }
-    :skip => Tally { ..self, skips: @skips + 1 }
+    :first => @wins += 1
+    :second => @losses += 1
+    :tie => @ties += 1
+    :skip => @skips += 1
   }
 }
