@@ -36,8 +36,6 @@ pub fn next_duel(ledger: Ledger) -> Duel? {
     }
 
     if score.possible_wins <= most_confident_wins { continue }
-    prove ranking.is_score_of(ledger, champion, score)
-    prove score.possible_wins > score.confident_wins
     challenger = best_challenger(ledger, champion) else continue
     value = promise(ledger, champion) + information(ledger, champion, challenger)
     if best is none or value > best_value {

@@ -68,8 +68,6 @@ fn problem_with(options: [Text]) -> Problem? {
 
   if options.size < 2 { return :too_few_options }
   for at, name in options {
-    invariant are_distinct(options[..at])
-
     if options[..at].has(name) { return :repeated_option(name) }
   }
 

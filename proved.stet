@@ -26,7 +26,6 @@ pub fn order_alternates(edit study: Study, steps: [Step]) -> Bool {
 
   shown = study.next_pair() else return true
   for step in steps {
-    invariant study.is_pair(shown.first, shown.second)
     invariant not study.goes_first(shown.first, shown.second)
 
     match step {

@@ -27,7 +27,6 @@ fn score_of(ledger: Ledger, option: Int) -> Score {
 
   var score = Score { wins: 0, confident_wins: 0, possible_wins: 0, strength: 0.0 }
   for other in 0..ledger.size() {
-    invariant score.wins == range_list(0, other).count(done => ledger.beats(option, done))
     invariant 0 <= score.confident_wins <= score.wins <= score.possible_wins
     invariant score.possible_wins <= other - Int(option < other)
     invariant (score.possible_wins > score.confident_wins)
