@@ -178,3 +178,13 @@ test "a settled study asks nothing, until more reports unsettle it" {
   study.report_many("b", "a", :first, 25)
   expect study.ask() is "bc" | "cb"  // Now b is back in the running, and it has never met c.
 }
+
+test "a study works at the extremes of confidence" {
+  var study = Study.new(["a", "b"], each(1e-300, 1.0 - F64.epsilon()))
+  for _ in 0..100 {
+    shown = study.next_pair() else break
+    study.report(shown, if shown.first == "b" { :first } else { :second })
+  }
+
+  expect study.outright_winner() == "b"
+}
