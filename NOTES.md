@@ -13,7 +13,7 @@
 
 ## Rules that must always hold
 1. My wins against you are your losses against me, and we have the same ties.
-2. An answer counts once, for the pair that it's about. A skip changes no wins, losses or ties, and
+2. A report counts once, for the pair that it's about. A skip changes no wins, losses or ties, and
    a refused report changes nothing.
 3. An option is called the outright winner only when it confidently beats every other.
 4. A pair is never shown in the same order twice running.
@@ -21,3 +21,16 @@
 6. Every circle that's shown is real, and if every option is confidently beaten, a circle is shown.
 7. Nobody is asked about a pair that's already decided, and there's a question to ask until the
    result is settled.
+
+## Other rules
+- The options are fixed when a study starts. Names are compared exactly, and one may be empty.
+- If several options beat as many others, the recommendation goes to the one with more confident
+  wins, then to the one with the greater sum of estimated chances, and then to the earlier one.
+- Every option on a circle that prevents an outright winner appears in at least one circle that's
+  shown, but not every possible circle is listed. A shortest one through the recommended option, if
+  it's on one, comes first.
+- Only `next_pair` moves a pair's order on. Each option starts first in about half of its pairs.
+- A report isn't matched to a question, so one that's sent twice counts twice.
+- A settled study still takes reports, and they can unsettle it.
+- The same calls always give the same questions. Nothing is random.
+- A saved study with a count above 2^53 is refused.
