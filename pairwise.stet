@@ -4,6 +4,8 @@ pub module
 
 must only panic explicitly
 
+part proofs/pairwise
+
 import json { Json }
 
 import ./bounds
@@ -157,10 +159,14 @@ pub fn Study.recommendation(self) -> Text {
   claim @options.has(result)
   claim every option in @options { @win_count(option) <= @win_count(result) }
 
-  prove every at, option in @options { @win_count(option) == ranking.win_count(@ledger, at) } by {
-    wins_agree(self, at, @options.size)
+  // Of those that beat as many, it has the most confident wins.
+  claim every option in @options {
+    if @win_count(option) == @win_count(result) {
+      @confident_win_count(option) <= @confident_win_count(result)
+    }
   }
 
+  proof counts_agree(self)
   @options[ranking.leader(ranking.scores(@ledger))]
 }
 
@@ -187,7 +193,19 @@ pub fn Study.circles(self) -> List<Circle> {
 // Whether there are enough answers: no option can beat more others than the recommended one, which
 // is either the outright winner or caught in a circle. A study whose best options are exactly as
 // good as each other may never settle.
-pub fn Study.is_settled(self) -> Bool { ranking.is_settled(ranking.scores(@ledger)) }
+pub fn Study.is_settled(self) -> Bool {
+  spec best = @recommendation()
+  spec cant_be_overtaken = every other in @options {
+    other == best or @possible_win_count(other) <= @confident_win_count(best)
+  }
+
+  claim result == (cant_be_overtaken and (@is_outright(best) or @is_confidently_beaten(best)))
+
+  proof counts_agree(self)
+  proof extremes_of_counts(self, best)
+  prove best == @options[ranking.leader(ranking.scores(@ledger))]
+  ranking.is_settled(ranking.scores(@ledger))
+}
 
 // The ledger's numbers for two different options.
 fn Study.numbers(self, option: Str, other: Str) -> (Int, Int) fails Problem {
@@ -236,6 +254,19 @@ pub spec fn Study.win_count(self, option: Str) -> Int {
   @options.count(other => @beats(option, other))
 }
 
+pub spec fn Study.confident_win_count(self, option: Str) -> Int {
+  @options.count(other => @confidently_beats(option, other))
+}
+
+// The number of others that haven't confidently beaten `option`, which it could yet beat.
+pub spec fn Study.possible_win_count(self, option: Str) -> Int {
+  @options.count(other => other != option and not @confidently_beats(other, option))
+}
+
+pub spec fn Study.is_confidently_beaten(self, option: Str) -> Bool {
+  any other in @options { @confidently_beats(other, option) }
+}
+
 pub spec fn Study.is_outright(self, option: Str) -> Bool {
   every other in @options { other == option or @confidently_beats(option, other) }
 }
@@ -248,14 +279,4 @@ spec fn are_distinct(names: [Text]) -> Bool {
   every i in 0..names.size {
     every j in 0..i { names[i] != names[j] }
   }
-}
-
-// Counting an option's wins by name gives the same result as counting them by number.
-proof fn wins_agree(study: Study, at: Int, end: Int) {
-  require 0 <= at < study.options.size, 0 <= end <= study.options.size
-
-  claim study.options[..end].count(other => study.beats(study.options[at], other))
-    == range_list(0, end).count(other => study.ledger.beats(at, other))
-
-  if end > 0 { wins_agree(study, at, end - 1) }
 }

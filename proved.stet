@@ -1,6 +1,7 @@
 // Laws that compare several calls. This file is only here for its proofs.
 
-import ./pairwise { Answer, Pair, Study }
+import ./pairwise { Answer, Pair, Study, counts_are_ordered, extremes_of_counts }
+import ./proofs/counting { count_at_most }
 
 pub proof fn results_mirror(study: Study, a: Str, b: Str) {
   require study.is_pair(a, b)
@@ -15,6 +16,47 @@ pub proof fn outright_winner_is_ahead(study: Study, winner: Str, other: Str) {
   require study.is_pair(winner, other), study.outright_winner() == winner
 
   claim study.tally(winner, other).wins > study.tally(winner, other).losses
+}
+
+pub proof fn outright_winner_is_recommended(study: Study, winner: Str) {
+  require study.outright_winner() == winner
+
+  claim study.recommendation() == winner
+  claim study.is_settled()
+
+  best = study.recommendation()
+  extremes_of_counts(study, winner)
+  extremes_of_counts(study, best)
+  counts_are_ordered(study, winner)
+  counts_are_ordered(study, best)
+  prove study.is_outright(best)
+  prove best == winner
+  prove every other in study.options {
+    other == winner or study.possible_win_count(other) <= study.confident_win_count(winner)
+  } by {
+    counts_are_ordered(study, other)
+  }
+}
+
+// Stopping at a settled study loses nothing. However the undecided pairs would have turned out, no
+// option would beat more others than the recommended one, so long as the confident results stand.
+pub proof fn settled_is_never_overtaken(study: Study, later: Study, other: Str) {
+  require study.is_settled(), later.options == study.options, study.options.has(other)
+  require every a in study.options {
+    every b in study.options {
+      if study.confidently_beats(a, b) { later.beats(a, b) }
+    }
+  }
+
+  claim later.win_count(other) <= later.win_count(study.recommendation())
+
+  best = study.recommendation()
+  count_at_most(study.options, b => study.confidently_beats(best, b), b => later.beats(best, b))
+  count_at_most(
+    study.options,
+    b => later.beats(other, b),
+    b => b != other and not study.confidently_beats(b, other),
+  )
 }
 
 pub type Step = ask | report(Pair, Answer)

@@ -79,6 +79,15 @@ pub fn most_confident_wins(scores: [Score]) -> Int {
 pub fn is_settled(scores: [Score]) -> Bool {
   require not scores.is_empty()
 
+  spec lead = scores[leader(scores)]
+  spec cant_be_overtaken = every option, score in scores {
+    option == leader(scores) or score.possible_wins <= lead.confident_wins
+  }
+
+  claim result
+    == (cant_be_overtaken
+      and (lead.confident_wins == scores.size - 1 or lead.possible_wins < scores.size - 1))
+
   best = leader(scores)
   floor = scores[best].confident_wins
   for option, score in scores {
@@ -117,6 +126,8 @@ fn is_outright(ledger: Ledger, option: Int) -> Bool {
 // An option can only hope for more wins than it's sure of if one of its pairs is still open.
 pub spec fn is_score_of(ledger: Ledger, option: Int, score: Score) -> Bool {
   score.wins == win_count(ledger, option)
+    and score.confident_wins == confident_win_count(ledger, option)
+    and score.possible_wins == possible_win_count(ledger, option)
     and 0 <= score.confident_wins <= score.wins <= score.possible_wins < ledger.size()
     and (score.possible_wins > score.confident_wins)
       == any other in 0..ledger.size() { ledger.is_open(option, other) }
@@ -124,4 +135,14 @@ pub spec fn is_score_of(ledger: Ledger, option: Int, score: Score) -> Bool {
 
 pub spec fn win_count(ledger: Ledger, option: Int) -> Int {
   range_list(0, ledger.size()).count(other => ledger.beats(option, other))
+}
+
+pub spec fn confident_win_count(ledger: Ledger, option: Int) -> Int {
+  range_list(0, ledger.size()).count(other => ledger.confidently_beats(option, other))
+}
+
+pub spec fn possible_win_count(ledger: Ledger, option: Int) -> Int {
+  range_list(0, ledger.size()).count(other => {
+    other != option and not ledger.confidently_beats(other, option)
+  })
 }

@@ -1,0 +1,53 @@
+// Lemmas that carry facts about numbered options over to their names.
+
+part of pairwise
+
+// Counting an option's wins by name gives the same results as counting them by number.
+proof fn counts_agree(study: Study) {
+  claim every at, option in study.options {
+    study.win_count(option) == ranking.win_count(study.ledger, at)
+      and study.confident_win_count(option) == ranking.confident_win_count(study.ledger, at)
+      and study.possible_win_count(option) == ranking.possible_win_count(study.ledger, at)
+  } by {
+    counts_agree_up_to(study, at, study.options.size)
+  }
+}
+
+proof fn counts_agree_up_to(study: Study, at: Int, end: Int) {
+  require 0 <= at < study.options.size, 0 <= end <= study.options.size
+
+  spec option = study.options[at]
+  spec names = study.options[..end]
+  spec numbers = range_list(0, end)
+
+  claim names.count(other => study.beats(option, other))
+    == numbers.count(other => study.ledger.beats(at, other))
+  claim names.count(other => study.confidently_beats(option, other))
+    == numbers.count(other => study.ledger.confidently_beats(at, other))
+  claim names.count(other => other != option and not study.confidently_beats(other, option))
+    == numbers.count(other => other != at and not study.ledger.confidently_beats(other, at))
+
+  if end > 0 { counts_agree_up_to(study, at, end - 1) }
+}
+
+// What it means for an option's counts to take in all of the others.
+internal proof fn extremes_of_counts(study: Study, option: Str) {
+  require study.options.has(option)
+
+  spec other_count = study.options.size - 1
+
+  claim (study.confident_win_count(option) == other_count) == study.is_outright(option)
+  claim (study.possible_win_count(option) < other_count) == study.is_confidently_beaten(option)
+}
+
+internal proof fn counts_are_ordered(study: Study, option: Str) {
+  require study.options.has(option)
+
+  claim study.confident_win_count(option)
+    <= study.win_count(option)
+    <= study.possible_win_count(option)
+    < study.options.size
+
+  counts_agree(study)
+  prove ranking.scores(study.ledger).size == study.options.size
+}
