@@ -166,6 +166,15 @@ pub fn Study.recommendation(self) -> Text {
     }
   }
 
+  // If that's a draw too, none is stronger, and none that's as strong comes earlier.
+  claim every at, option in @options {
+    if @win_count(option) == @win_count(result)
+        and @confident_win_count(option) == @confident_win_count(result) {
+      not (@strength(option) > @strength(result))
+        and (@strength(option) != @strength(result) or @options[..at + 1].has(result))
+    }
+  }
+
   proof counts_agree(self)
   @options[ranking.leader(ranking.scores(@ledger))]
 }
@@ -261,6 +270,12 @@ pub spec fn Study.confident_win_count(self, option: Str) -> Int {
 // The number of others that haven't confidently beaten `option`, which it could yet beat.
 pub spec fn Study.possible_win_count(self, option: Str) -> Int {
   @options.count(other => other != option and not @confidently_beats(other, option))
+}
+
+// The sum of an option's estimated chances against the others.
+pub spec fn Study.strength(self, option: Str) -> F64 {
+  at = @options.find(option) else return 0.0
+  ranking.strength_among(@ledger, at, @options.size)
 }
 
 pub spec fn Study.is_confidently_beaten(self, option: Str) -> Bool {

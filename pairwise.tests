@@ -77,6 +77,39 @@ test "a draw goes to confident wins, then to strength, and then to the earlier o
   expect study.recommendation() == "d"
 }
 
+// Which of b and c is recommended, if these are their results against a, and nothing else is known.
+fn recommended_with(b: Tally, c: Tally) -> Text {
+  var study = study_with("abc", "")
+  for (name, tally) in [("b", b), ("c", c)] {
+    study.report_many(name, "a", :first, tally.wins)
+    study.report_many(name, "a", :second, tally.losses)
+    study.report_many(name, "a", :tie, tally.ties)
+    study.report_many(name, "a", :skip, tally.skips)
+  }
+
+  study.recommendation()
+}
+
+test "strength is the estimated chance, and not the number of wins, the lead or the share" {
+  (weaker, stronger) = each(
+    (Tally { wins: 30, losses: 25 }, Tally { wins: 3 }),
+    (Tally { wins: 1 }, Tally { wins: 8, losses: 1 }),
+    (Tally { wins: 4, ties: 9 }, Tally { wins: 2 }),
+    (Tally { wins: 2 }, Tally { wins: 3, skips: 50 }),
+  )
+
+  expect recommended_with(weaker, stronger) == "c"
+  expect recommended_with(stronger, weaker) == "b"
+}
+
+test "a heavy loss costs more strength than a narrow one" {
+  // Each option beats one other. Both a and b have won 3 to 0, but a has lost by more.
+  var study = study_with("abcd", "ac bd", wins: 3)
+  study.report_many("d", "a", :first, 2)
+  study.report_many("c", "b", :first, 1)
+  expect study.recommendation() == "b"
+}
+
 test "the outright winner has to beat every other option confidently" {
   var study = study_with("abc", "ba ca")
   study.report_many("b", "c", :first, 11)  // With three options, it takes 12 straight wins.

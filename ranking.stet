@@ -27,6 +27,7 @@ fn score_of(ledger: Ledger, option: Int) -> Score {
 
   var score = Score { wins: 0, confident_wins: 0, possible_wins: 0, strength: 0.0 }
   for other in 0..ledger.size() {
+    invariant identical(score.strength, strength_among(ledger, option, other))
     invariant 0 <= score.confident_wins <= score.wins <= score.possible_wins
     invariant score.possible_wins <= other - Int(option < other)
     invariant (score.possible_wins > score.confident_wins)
@@ -50,6 +51,13 @@ pub fn leader(scores: [Score]) -> Int {
   claim 0 <= result < scores.size
   claim every score in scores {
     (score.wins, score.confident_wins) <= (scores[result].wins, scores[result].confident_wins)
+  }
+
+  claim every option, score in scores {
+    if (score.wins, score.confident_wins) == (scores[result].wins, scores[result].confident_wins) {
+      not (score.strength > scores[result].strength)
+        and (score.strength != scores[result].strength or result <= option)
+    }
   }
 
   var best = 0
@@ -128,6 +136,7 @@ pub spec fn is_score_of(ledger: Ledger, option: Int, score: Score) -> Bool {
   score.wins == win_count(ledger, option)
     and score.confident_wins == confident_win_count(ledger, option)
     and score.possible_wins == possible_win_count(ledger, option)
+    and identical(score.strength, strength_among(ledger, option, ledger.size()))
     and 0 <= score.confident_wins <= score.wins <= score.possible_wins < ledger.size()
     and (score.possible_wins > score.confident_wins)
       == any other in 0..ledger.size() { ledger.is_open(option, other) }
@@ -145,4 +154,15 @@ pub spec fn possible_win_count(ledger: Ledger, option: Int) -> Int {
   range_list(0, ledger.size()).count(other => {
     other != option and not ledger.confidently_beats(other, option)
   })
+}
+
+// The sum of an option's estimated chances against the first `count` options.
+pub spec fn strength_among(ledger: Ledger, option: Int, count: Int) -> F64 {
+  if count <= 0 { return 0.0 }
+  earlier = strength_among(ledger, option, count - 1)
+  if ledger.is_pair(option, count - 1) {
+    earlier + ledger.tally(option, count - 1).estimate()
+  } else {
+    earlier
+  }
 }
