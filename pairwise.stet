@@ -10,7 +10,7 @@ import json { Json }
 
 import ./bounds
 import ./choice
-import ./circles
+import ./circles { Wins }
 import ./ledger { Ledger }
 import ./ranking
 import ./saved
@@ -194,7 +194,8 @@ pub fn Study.outright_winner(self) -> Text? {
 // in, or that beat it directly or through other options. Every option on such a circle appears at
 // least once, and a shortest circle through the recommended option comes first.
 pub fn Study.circles(self) -> List<Circle> {
-  circles.blocking(@ledger, ranking.leader(ranking.scores(@ledger))).map(circle => Circle {
+  leader = ranking.leader(ranking.scores(@ledger))
+  Wins.of(@ledger).blocking_circles(leader).map(circle => Circle {
     options: circle.map(option => @options.get(option) else panic("a circle is made of options")),
   })
 }
