@@ -194,10 +194,17 @@ pub fn Study.outright_winner(self) -> Text? {
 // in, or that beat it directly or through other options. Every option on such a circle appears at
 // least once, and a shortest circle through the recommended option comes first.
 pub fn Study.circles(self) -> List<Circle> {
+  spec best = @recommendation()
+
+  claim every circle in result { @is_real(circle) }
+  claim if every option in @options { @is_confidently_beaten(option) } { result.size > 0 }
+  claim if not @is_confidently_beaten(best) { result.size == 0 }
+
+  wins = Wins.of(@ledger)
   leader = ranking.leader(ranking.scores(@ledger))
-  Wins.of(@ledger).blocking_circles(leader).map(circle => Circle {
-    options: circle.map(option => @options.get(option) else panic("a circle is made of options")),
-  })
+  prove best == @options[leader]
+  prove every at, option in @options { wins.is_beaten(at) == @is_confidently_beaten(option) }
+  wins.blocking_circles(leader).map(circle => @named(circle))
 }
 
 // Whether there are enough answers: no option can beat more others than the recommended one, which
@@ -215,6 +222,16 @@ pub fn Study.is_settled(self) -> Bool {
   proof extremes_of_counts(self, best)
   prove best == @options[ranking.leader(ranking.scores(@ledger))]
   ranking.is_settled(ranking.scores(@ledger))
+}
+
+fn Study.named(self, circle: [Int]) -> Circle {
+  proved require every option in circle { 0 <= option < @options.size }
+
+  claim if Wins.of(@ledger).is_circle(circle) {
+    @is_real(result) and result.options[0] == @options[circle[0]]
+  }
+
+  Circle { options: circle.map(option => @options[option]) }
 }
 
 // The ledger's numbers for two different options.
@@ -285,6 +302,16 @@ pub spec fn Study.is_confidently_beaten(self, option: Str) -> Bool {
 
 pub spec fn Study.is_outright(self, option: Str) -> Bool {
   every other in @options { other == option or @confidently_beats(option, other) }
+}
+
+// Whether these are three or more different options, of which each confidently beats the next, and
+// the last confidently beats the first.
+pub spec fn Study.is_real(self, circle: Circle) -> Bool {
+  names = circle.options
+  names.size >= 3
+    and are_distinct(names)
+    and (every at in 1..names.size { @confidently_beats(names[at - 1], names[at]) })
+    and @confidently_beats(names[names.size - 1], names[0])
 }
 
 pub spec fn Pair.is_of(self, a: Str, b: Str) -> Bool {
