@@ -12,6 +12,7 @@ import ./bounds
 import ./choice
 import ./circles { Wins }
 import ./ledger { Ledger }
+import ./proofs/counting
 import ./ranking
 import ./saved
 import ./tally
@@ -200,10 +201,16 @@ pub fn Study.circles(self) -> List<Circle> {
   claim if every option in @options { @is_confidently_beaten(option) } { result.size > 0 }
   claim if not @is_confidently_beaten(best) { result.size == 0 }
 
+  // A study that settles with no outright winner shows why.
+  claim if @is_settled() and not @is_outright(best) {
+    result.size > 0 and result[0].options[0] == best
+  }
+
   wins = Wins.of(@ledger)
   leader = ranking.leader(ranking.scores(@ledger))
   prove best == @options[leader]
   prove every at, option in @options { wins.is_beaten(at) == @is_confidently_beaten(option) }
+  proof settled_is_on_circle(self, wins, leader)
   wins.blocking_circles(leader).map(circle => @named(circle))
 }
 

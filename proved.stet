@@ -23,6 +23,7 @@ pub proof fn outright_winner_is_recommended(study: Study, winner: Str) {
 
   claim study.recommendation() == winner
   claim study.is_settled()
+  claim study.circles().is_empty()
 
   best = study.recommendation()
   extremes_of_counts(study, winner)

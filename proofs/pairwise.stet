@@ -51,3 +51,53 @@ internal proof fn counts_are_ordered(study: Study, option: Str) {
   counts_agree(study)
   prove ranking.scores(study.ledger).size == study.options.size
 }
+
+// An option that beats the best one can hope for no more wins than the best is sure of. So it has
+// lost to one of those that the best beats, which closes a circle of three.
+proof fn settled_is_caught(study: Study, best: Str) {
+  require study.is_settled(), best == study.recommendation(), not study.is_outright(best)
+
+  claim any a in study.options {
+    any b in study.options {
+      study.confidently_beats(best, a)
+        and study.confidently_beats(a, b)
+        and study.confidently_beats(b, best)
+    }
+  }
+
+  if study.options.first_where(b => study.confidently_beats(b, best)) is some(beater) {
+    prove study.possible_win_count(beater) <= study.confident_win_count(best)
+    if every a in study.options {
+      not study.confidently_beats(best, a) or not study.confidently_beats(a, beater)
+    } {
+      counting.count_is_less(
+        study.options,
+        a => study.confidently_beats(best, a),
+        a => a != beater and not study.confidently_beats(a, beater),
+      )
+    }
+  }
+}
+
+proof fn settled_is_on_circle(study: Study, wins: Wins, leader: Int) {
+  require 0 <= leader < study.options.size, study.options[leader] == study.recommendation()
+  require wins.size() == study.options.size
+  require every a, first in study.options {
+    every b, second in study.options { wins.has(a, b) == study.confidently_beats(first, second) }
+  }
+
+  claim if study.is_settled() and not study.is_outright(study.options[leader]) {
+    wins.is_on_circle(leader)
+  } by {
+    settled_is_caught(study, study.options[leader])
+    prove every a in 0..wins.size() {
+      every b in 0..wins.size() {
+        if wins.has(leader, a) and wins.has(a, b) and wins.has(b, leader) {
+          wins.is_on_circle(leader)
+        }
+      }
+    } by {
+      circles.circle_is_witness(wins, [leader, a, b])
+    }
+  }
+}
