@@ -19,7 +19,12 @@ pub fn Wins.of(ledger: Ledger) -> Wins {
     every b in 0..ledger.size() { result.has(a, b) == ledger.confidently_beats(a, b) }
   }
 
+  claim every a, others in result.beaten {
+    others == range_list(0, ledger.size()).filter(b => ledger.confidently_beats(a, b))
+  }
+
   options = List.filled_by(ledger.size(), option => option)
+  prove options == range_list(0, ledger.size())
   Wins {
     beaten: options.map(option => options.filter(other => ledger.confidently_beats(option, other))),
   }

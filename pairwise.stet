@@ -12,6 +12,7 @@ import ./bounds
 import ./choice
 import ./circles { Wins }
 import ./ledger { Ledger }
+import ./proofs/answers
 import ./proofs/counting
 import ./ranking
 import ./saved
@@ -83,6 +84,7 @@ pub fn Study.next_pair(edit self) -> Pair? {
   claim (result is none) == (old self).is_settled()
   claim if result is none { identical(self, old self) }
   claim @options == old @options
+  claim @has_same_answers(old self)
 
   claim if result is some(pair) {
     @is_pair(pair.first, pair.second)
@@ -112,6 +114,7 @@ pub fn Study.report(edit self, pair: Pair, answer: Answer) fails Problem {
   claim succeeds == @is_pair(pair.first, pair.second)
   claim if fails { identical(self, old self) }
   claim @options == old @options
+  claim if answer is :skip { @has_same_answers(old self) }
 
   // The answer is counted once, and a skip leaves the wins, losses and ties as they were.
   claim if succeeds {
@@ -206,9 +209,20 @@ pub fn Study.circles(self) -> List<Circle> {
     result.size > 0 and result[0].options[0] == best
   }
 
+  // They depend on nothing but the confident wins and the recommendation.
+  spec numbered = Wins.of(@ledger).blocking_circles(ranking.leader(ranking.scores(@ledger)))
+  claim result.size == numbered.size
+  claim every at, circle in numbered {
+    result[at].options == circle.map(option => @options[option])
+  }
+
   wins = Wins.of(@ledger)
   leader = ranking.leader(ranking.scores(@ledger))
   prove best == @options[leader]
+  prove every a, first in @options {
+    every b, second in @options { wins.has(a, b) == @confidently_beats(first, second) }
+  }
+
   prove every at, option in @options { wins.is_beaten(at) == @is_confidently_beaten(option) }
   proof settled_is_on_circle(self, wins, leader)
   wins.blocking_circles(leader).map(circle => @named(circle))
@@ -319,6 +333,11 @@ pub spec fn Study.is_real(self, circle: Circle) -> Bool {
     and are_distinct(names)
     and (every at in 1..names.size { @confidently_beats(names[at - 1], names[at]) })
     and @confidently_beats(names[names.size - 1], names[0])
+}
+
+// Whether two studies differ only in their skips, and in what they've shown.
+pub spec fn Study.has_same_answers(self, other: Study) -> Bool {
+  @options == other.options and @ledger.has_same_answers(other.ledger)
 }
 
 pub spec fn Pair.is_of(self, a: Str, b: Str) -> Bool {

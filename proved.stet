@@ -1,6 +1,8 @@
 // Laws that compare several calls. This file is only here for its proofs.
 
-import ./pairwise { Answer, Pair, Study, counts_are_ordered, extremes_of_counts }
+import ./pairwise {
+  Answer, Pair, Study, counts_are_ordered, extremes_of_counts, same_answers_agree,
+}
 import ./proofs/counting { count_at_most }
 
 pub proof fn results_mirror(study: Study, a: Str, b: Str) {
@@ -58,6 +60,25 @@ pub proof fn settled_is_never_overtaken(study: Study, later: Study, other: Str) 
     b => later.beats(other, b),
     b => b != other and not study.confidently_beats(b, other),
   )
+}
+
+// Skips and showings aren't evidence. `report` and `next_pair` claim that they leave the answers
+// the same, and this says that every bound and conclusion then stays the same too.
+pub proof fn only_answers_count(before: Study, after: Study) {
+  require after.has_same_answers(before)
+
+  claim every a in before.options {
+    every b in before.options { a == b or identical(after.bounds(a, b), before.bounds(a, b)) }
+  }
+
+  claim after.recommendation() == before.recommendation()
+  claim after.outright_winner() == before.outright_winner()
+  claim after.circles() == before.circles()
+  claim after.is_settled() == before.is_settled()
+
+  same_answers_agree(after, before)
+  if before.outright_winner() is some(winner) { outright_winner_is_recommended(before, winner) }
+  if after.outright_winner() is some(winner) { outright_winner_is_recommended(after, winner) }
 }
 
 pub type Step = ask | report(Pair, Answer)

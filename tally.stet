@@ -28,3 +28,7 @@ internal fn Tally.add(edit self, answer: Answer) {
     :skip => @skips += 1
   }
 }
+
+pub spec fn Tally.has_same_answers(self, other: Tally) -> Bool {
+  @wins == other.wins and @losses == other.losses and @ties == other.ties
+}

@@ -100,3 +100,26 @@ pub proof fn circle_is_witness(wins: Wins, circle: [Int]) {
 
   pigeonhole_in_range(circle, option => option, 0, wins.size())
 }
+
+pub proof fn same_wins(x: Ledger, y: Ledger) {
+  require x.size() == y.size()
+  require every a in 0..x.size() {
+    every b in 0..x.size() { x.confidently_beats(a, b) == y.confidently_beats(a, b) }
+  }
+
+  claim identical(Wins.of(x), Wins.of(y))
+
+  prove every a in 0..x.size() { Wins.of(x).beaten[a] == Wins.of(y).beaten[a] } by {
+    same_beaten(x, y, a, x.size())
+  }
+}
+
+proof fn same_beaten(x: Ledger, y: Ledger, a: Int, count: Int) {
+  require every b in 0..count { x.confidently_beats(a, b) == y.confidently_beats(a, b) }
+  require 0 <= a < x.size(), 0 <= count <= x.size()
+
+  claim range_list(0, count).filter(b => x.confidently_beats(a, b))
+    == range_list(0, count).filter(b => y.confidently_beats(a, b))
+
+  if count > 0 { same_beaten(x, y, a, count - 1) }
+}

@@ -101,3 +101,16 @@ proof fn settled_is_on_circle(study: Study, wins: Wins, leader: Int) {
     }
   }
 }
+
+// Every conclusion is drawn from these.
+internal proof fn same_answers_agree(a: Study, b: Study) {
+  require a.has_same_answers(b)
+
+  claim identical(ranking.scores(a.ledger), ranking.scores(b.ledger))
+  claim a.circles() == b.circles()
+  claim every option in a.options { a.is_outright(option) == b.is_outright(option) }
+
+  answers.same_scores(a.ledger, b.ledger)
+  answers.same_pairs(a.ledger, b.ledger)
+  circles.same_wins(a.ledger, b.ledger)
+}

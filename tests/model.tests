@@ -119,3 +119,28 @@ test "every study of four options with routs and ties agrees with the model" {
 test "studies of six options agree with the model" (results: [Result; 15]) {
   check(study_with(6, results))
 }
+
+fn expect_same_conclusions(study: Study, other: Study) {
+  for a in study.options {
+    for b in study.options {
+      if a != b { expect study.bounds(a, b) == other.bounds(a, b) }
+    }
+  }
+
+  expect study.recommendation() == other.recommendation()
+  expect study.outright_winner() == other.outright_winner()
+  expect study.circles() == other.circles()
+  expect study.is_settled() == other.is_settled()
+}
+
+test "skips and unanswered questions change no bound or conclusion" {
+  before = study_with(3, [each(Result.all), each(Result.all), each(Result.all)])
+  var after = copy before
+  skipped = each(Pair { first: "a", second: "b" }, Pair { first: "c", second: "b" })
+  for _ in 0..100 {
+    after.report(skipped, :skip)
+    _ = after.next_pair()
+  }
+
+  expect_same_conclusions(after, before)
+}
