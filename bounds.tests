@@ -55,3 +55,30 @@ test "bounds that are read after every answer are seldom ever wrong" {
 
   expect wrong_runs <= 20  // That's 5% of the runs.
 }
+
+// The exact chance that a pair's bounds are wrong at some point in its first `count` answers, if
+// each is a win with the given chance and otherwise a loss.
+fn risk_for_one_pair(chance: F64, evidence: F64, count: Size) -> F64 {
+  // For each number of wins, the chance of getting there with bounds that were always right.
+  var right: List<F64> = [1.0], risk = 0.0
+  for answers in 1..=count {
+    right.push(0.0)
+    for wins in reverse 0..answers + 1 {
+      right[wins] *= 1.0 - chance
+      if wins > 0 { right[wins] += right[wins - 1] * chance }
+      bounds = Bounds.of(Tally { wins, losses: answers - wins }, evidence)
+      if not bounds.low <= chance <= bounds.high { risk += replace(edit right[wins], 0.0) }
+    }
+  }
+
+  risk
+}
+
+// However the questions are chosen, a study's risk is at most the sum of its pairs' risks.
+test "the risks of all the pairs add up to less than the study's, at any size" {
+  option_count = each(2, 3, 10, 1000)
+  confidence = each(0.5, 0.95, 0.999)
+  risk = risk_for_one_pair(each(0.5, 0.7), evidence_needed(confidence, option_count), 500)
+  pair_count = option_count * (option_count - 1) / 2
+  expect 0.0 < F64(pair_count) * risk <= 1.0 - confidence
+}

@@ -221,3 +221,12 @@ test "a study works at the extremes of confidence" {
 
   expect study.outright_winner() == "b"
 }
+
+test "a study of more options needs more straight wins, whether it's new or restored" {
+  (letters, needed) = each(("ab", 10), ("abcde", 15), ("abcdefghijklmnopqrst", 21))
+  var study = study_with(letters, "ab", wins: needed - 1)
+  if each(false, true) { study = json.decode<Study>(json.encode(study)) }
+  expect study.bounds("a", "b").low <= 0.5
+  study.report(pair("a", "b"), :first)
+  expect study.bounds("a", "b").low > 0.5
+}

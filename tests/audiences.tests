@@ -83,6 +83,53 @@ test "equal options seldom produce a winner, though the study is checked after e
   expect false_winners <= 10  // That's 5% of the studies.
 }
 
+// Asks up to 1,000 questions of people who sometimes tie or skip, and checks the bounds each time.
+fn is_ever_wrong(
+  edit study: Study,
+  edit rng: Rng,
+  chance_of_ties: F64,
+  tastes: fn(Int, Int) -> F64,
+) -> Bool {
+  for _ in 0..1000 {
+    pair = study.next_pair() else break
+    chance = tastes(number(pair.first), number(pair.second))
+    study.report(
+      pair,
+      if rng.chance(0.05) {
+        :skip
+      } else if rng.chance(chance_of_ties) {
+        :tie
+      } else {
+        choose(edit rng, chance)
+      },
+    )
+
+    truth = chance_of_ties / 2.0 + (1.0 - chance_of_ties) * chance
+    bounds = study.bounds(pair.first, pair.second)
+    if not bounds.low <= truth <= bounds.high { return true }
+  }
+
+  false
+}
+
+test "at most 5% of the studies of six options ever have a wrong bound" {
+  set_time_limit(120s)
+  (are_equal, chance_of_ties) = each((true, 0.0), (false, 0.1))
+  var rng = random.new(1), wrong_studies = 0
+  for _ in 0..200 {
+    var study = new_study(6, edit rng)
+    if is_ever_wrong(edit study, edit rng, chance_of_ties, (a, b) => if are_equal {
+      0.5
+    } else {
+      circular(a, b)
+    }) {
+      wrong_studies += 1
+    }
+  }
+
+  expect wrong_studies <= 10  // That's 5% of the studies.
+}
+
 test "someone who always picks the same side makes no winner" {
   var rng = random.new(1), study = new_study(4, edit rng)
   side = each(Answer.first, Answer.second)
