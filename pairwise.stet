@@ -55,6 +55,8 @@ pub type Study { pub readonly options: List<Text>, ledger: Ledger }
 // Starts a study of two or more options, each with a different name. A higher confidence makes a
 // false result less likely, and takes more answers.
 pub fn Study.new(take options: List<Text>, confidence: Confidence = 0.95) -> Study fails Problem {
+  claim never panics
+  claim terminates
   claim succeeds == (old options.size >= 2 and are_distinct(old options))
   claim if succeeds { result.options == old options }
   claim if succeeds {
@@ -81,6 +83,8 @@ fn problem_with(options: [Text]) -> Problem? {
 // Chooses the two options to show next, or returns none if the study is settled. Each call counts
 // as a showing, so the pair comes the other way round next time, whether or not it's answered.
 pub fn Study.next_pair(edit self) -> Pair? {
+  claim never panics except [Ledger.show]
+  claim terminates
   claim (result is none) == (old self).is_settled()
   claim if result is none { identical(self, old self) }
   claim @options == old @options
@@ -111,6 +115,8 @@ pub fn Study.next_pair(edit self) -> Pair? {
 
 // Records what a person said about a pair. Each call counts as another answer.
 pub fn Study.report(edit self, pair: Pair, answer: Answer) fails Problem {
+  claim never panics except [Tally.add]
+  claim terminates
   claim succeeds == @is_pair(pair.first, pair.second)
   claim if fails { identical(self, old self) }
   claim @options == old @options
@@ -142,6 +148,8 @@ pub fn Study.report(edit self, pair: Pair, answer: Answer) fails Problem {
 
 // How `option` has fared against `other`.
 pub fn Study.tally(self, option: Str, other: Str) -> Tally fails Problem {
+  claim never panics
+  claim terminates
   claim succeeds == @is_pair(option, other)
 
   (a, b) = @numbers(option, other)
@@ -151,6 +159,8 @@ pub fn Study.tally(self, option: Str, other: Str) -> Tally fails Problem {
 // Bounds on the chance that `option` is preferred to `other`, with a tie counting as half. It
 // confidently beats `other` when the lower bound is above 0.5.
 pub fn Study.bounds(self, option: Str, other: Str) -> Bounds fails Problem {
+  claim never panics
+  claim terminates
   claim succeeds == @is_pair(option, other)
 
   (a, b) = @numbers(option, other)
@@ -160,6 +170,8 @@ pub fn Study.bounds(self, option: Str, other: Str) -> Bounds fails Problem {
 // The option that beats the most others so far, where to beat one is to have more wins than losses
 // against it. This is a best guess, however few answers there are.
 pub fn Study.recommendation(self) -> Text {
+  claim never panics
+  claim terminates
   claim @options.has(result)
   claim every option in @options { @win_count(option) <= @win_count(result) }
 
@@ -185,6 +197,8 @@ pub fn Study.recommendation(self) -> Text {
 
 // The option that confidently beats every other, if there is one.
 pub fn Study.outright_winner(self) -> Text? {
+  claim never panics
+  claim terminates
   claim if result is some(winner) {
     @options.has(winner) and @is_outright(winner)
   } else {
@@ -198,6 +212,8 @@ pub fn Study.outright_winner(self) -> Text? {
 // in, or that beat it directly or through other options. Every option on such a circle appears at
 // least once, and a shortest circle through the recommended option comes first.
 pub fn Study.circles(self) -> List<Circle> {
+  claim never panics
+  claim terminates
   spec best = @recommendation()
 
   claim every circle in result { @is_real(circle) }
@@ -232,6 +248,8 @@ pub fn Study.circles(self) -> List<Circle> {
 // is either the outright winner or caught in a circle. A study whose best options are exactly as
 // good as each other may never settle.
 pub fn Study.is_settled(self) -> Bool {
+  claim never panics
+  claim terminates
   spec best = @recommendation()
   spec cant_be_overtaken = every other in @options {
     other == best or @possible_win_count(other) <= @confident_win_count(best)
@@ -268,12 +286,16 @@ pub Study is Json { is_saved = true }
 
 pub Study is StandIn {
   fn stand_in(self) -> SavedStudy {
+    claim never panics
+
     SavedStudy { options: @options, confidence: @ledger.confidence, pairs: saved.pairs_of(@ledger) }
   }
 
   rejection = "must have two or more different options, and counts of at most 2^53 for each pair"
 
   fn from_stand_in(take form: SavedStudy) -> Study? {
+    claim never panics
+
     if problem_with(form.options) is not none { return none }
     Study { ledger: try saved.ledger_of(form), options: form.options }
   }
