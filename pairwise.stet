@@ -295,6 +295,10 @@ pub Study is StandIn {
 
   fn from_stand_in(take form: SavedStudy) -> Study? {
     claim never panics
+    claim (result is not none)
+      == ((old form).options.size >= 2
+        and are_distinct((old form).options)
+        and (old form).is_complete())
 
     if problem_with(form.options) is not none { return none }
     Study { ledger: try saved.ledger_of(form), options: form.options }

@@ -81,6 +81,33 @@ pub proof fn only_answers_count(before: Study, after: Study) {
   if after.outright_winner() is some(winner) { outright_winner_is_recommended(after, winner) }
 }
 
+// A restored study has the same options, confidence, results and order of showing. This is
+// about the form that's saved, and leaves out writing it as JSON and reading that.
+pub proof fn restoring_loses_nothing(study: Study, restored: Study) {
+  require identical(Study.from_stand_in(study.stand_in()), some(restored))
+
+  claim restored.options == study.options
+  claim identical(restored.stand_in().confidence, study.stand_in().confidence)
+  claim every a in study.options {
+    every b in study.options {
+      a == b
+        or (restored.tally(a, b) == study.tally(a, b)
+          and restored.goes_first(a, b) == study.goes_first(a, b))
+    }
+  }
+}
+
+// A study can be restored unless it has a count above 2^53.
+pub proof fn saved_study_is_accepted(study: Study) {
+  spec form = study.stand_in()
+
+  require every row in form.pairs {
+    every pair in row { pair.fits() }
+  }
+
+  claim Study.from_stand_in(form) is not none
+}
+
 pub type Step = ask | report(Pair, Answer)
 
 // Shows a pair, and takes the steps until the same two options come up again. Whatever was asked or

@@ -13,6 +13,8 @@ pub data SavedStudy { options: List<Text>, confidence: Confidence, pairs: List<L
 pub data SavedPair { wins: Size, losses: Size, ties: Size, skips: Size, showings: Size }
 
 pub fn pairs_of(ledger: Ledger) -> List<List<SavedPair>> {
+  claim are_pairs_of(result, ledger)
+
   List.filled_by(ledger.size(), later => List.filled_by(later, earlier => {
     Tally { wins, losses, ties, skips } = ledger.tally(earlier, later)
     SavedPair { wins, losses, ties, skips, showings: ledger.showings(earlier, later) }
@@ -31,12 +33,33 @@ fn SavedStudy.has_every_pair(self) -> Bool {
 
 // Returns none if the pairs don't match the options, or a count is too large.
 pub fn ledger_of(study: SavedStudy) -> Ledger? {
+  claim (result is not none) == study.is_complete()
   claim if result is some(ledger) { ledger.size() == study.options.size }
+  claim if result is some(ledger) {
+    identical(ledger.confidence, study.confidence) and are_pairs_of(study.pairs, ledger)
+  }
 
   if not study.has_every_pair() { return none }
   var ledger = Ledger.new(study.options.size, study.confidence)
   for later, row in study.pairs {
+    invariant ledger.size() == study.options.size and identical(ledger.confidence, study.confidence)
+    invariant every b in 0..later {
+      every a in 0..b {
+        study.pairs[b][a].fits() and study.pairs[b][a].is_of(ledger, a, b)
+      }
+    }
+
     for earlier, pair in row {
+      invariant ledger.size() == study.options.size
+        and identical(ledger.confidence, study.confidence)
+      invariant every b in 0..later {
+        every a in 0..b {
+          study.pairs[b][a].fits() and study.pairs[b][a].is_of(ledger, a, b)
+        }
+      }
+
+      invariant every a in 0..earlier { row[a].fits() and row[a].is_of(ledger, a, later) }
+
       SavedPair { wins, losses, ties, skips, showings } = pair
       if [wins, losses, ties, skips, showings].any(count => count > max_count) { return none }
       ledger.restore(earlier, later, Tally { wins, losses, ties, skips }, showings)
@@ -44,4 +67,34 @@ pub fn ledger_of(study: SavedStudy) -> Ledger? {
   }
 
   ledger
+}
+
+// The claims above are written in terms of these definitions.
+
+// Whether there's one entry for each pair of options, and none has a count above 2^53.
+pub spec fn SavedStudy.is_complete(self) -> Bool {
+  @pairs.size == @options.size and every later, row in @pairs {
+    row.size == later and every pair in row { pair.fits() }
+  }
+}
+
+pub spec fn SavedPair.fits(self) -> Bool {
+  @wins <= 1 << 53
+    and @losses <= 1 << 53
+    and @ties <= 1 << 53
+    and @skips <= 1 << 53
+    and @showings <= 1 << 53
+}
+
+pub spec fn are_pairs_of(pairs: [List<SavedPair>], ledger: Ledger) -> Bool {
+  pairs.size == ledger.size() and every later, row in pairs {
+    row.size == later and every earlier, pair in row { pair.is_of(ledger, earlier, later) }
+  }
+}
+
+spec fn SavedPair.is_of(self, ledger: Ledger, earlier: Int, later: Int) -> Bool {
+  ledger.is_pair(earlier, later)
+    and ledger.tally(earlier, later)
+      == Tally { wins: @wins, losses: @losses, ties: @ties, skips: @skips }
+    and ledger.showings(earlier, later) == @showings
 }

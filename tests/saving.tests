@@ -4,6 +4,8 @@ import pairwise { Answer, Pair, Study }
 const sample = `{"options":["warm","flat"],"confidence":0.9,"pairs":[[],[`
   + `{"wins":1,"losses":2,"ties":0,"skips":1,"showings":1}]]}`
 
+const unasked = `{"wins":0,"losses":0,"ties":0,"skips":0,"showings":0}`
+
 test "the saved form stays as it is" {
   var study = Study.new(["warm", "flat"], confidence: 0.9)
   expect study.next_pair() == Pair { first: "warm", second: "flat" }
@@ -43,6 +45,12 @@ test "a damaged study is refused" {
     (`"wins"`, `"wons"`),
     (`"wins":1`, `"wins":-1`),
     (`"wins":1`, `"wins":9007199254740993`),
+    (`"losses":2`, `"losses":9007199254740993`),
+    (`"ties":0`, `"ties":9007199254740993`),
+    (`"skips":1`, `"skips":9007199254740993`),
+    (`"showings":1`, `"showings":9007199254740993`),
+    (`{"wins":1,"losses":2,"ties":0,"skips":1,"showings":1}`, ""),
+    (`}]]`, "}],[{unasked},{unasked}]]"),
   )
 
   expect json.decode<Study>(sample.replace(good, bad)) fails json.Error { .. }
