@@ -22,6 +22,13 @@ pub fn next_duel(ledger: Ledger) -> Duel? {
   claim (result is none) == ranking.is_settled(ranking.scores(ledger))
   claim if result is some(duel) { ledger.is_open(duel.champion, duel.challenger) }
 
+  // The champion could still beat more others than any option is sure to.
+  claim if result is some(duel) {
+    every other in 0..ledger.size() {
+      ranking.possible_win_count(ledger, duel.champion) > ranking.confident_win_count(ledger, other)
+    }
+  }
+
   scores = ranking.scores(ledger)
   if ranking.is_settled(scores) { return none }
 
@@ -31,6 +38,7 @@ pub fn next_duel(ledger: Ledger) -> Duel? {
   for champion, score in scores {
     invariant if best is some(duel) {
       ledger.is_open(duel.champion, duel.challenger)
+        and scores[duel.champion].possible_wins > most_confident_wins
     } else {
       every done in scores[..champion] { done.possible_wins <= most_confident_wins }
     }

@@ -205,6 +205,21 @@ test "a pair that's skipped gives way to another" {
   expect study.ask() is not "ab" | "ba"
 }
 
+test "a pair that's mostly answered isn't put off by a few skips" {
+  var study = study_with("abc", "ac ca bc cb ac ca bc cb ab ba", wins: 2)
+  study.report_many("a", "b", :skip, 2)
+  expect study.ask() is "ab" | "ba"  // It has been asked six times, and the others eight.
+}
+
+test "a rout counts against an option no more than any other confident loss" {
+  // Each option has one loss, and a and c have lost by far more than b and d.
+  var study = study_with("abcd", "ab bc cd da")
+  study.report_many("d", "a", :first, 300)
+  study.report_many("b", "c", :first, 300)
+  study.report(pair("b", "d"), :tie)
+  expect study.ask() is "ac" | "ca"
+}
+
 test "a settled study asks nothing, until more reports unsettle it" {
   var study = study_with("abc", "ab ac")
   expect study.next_pair() is none
