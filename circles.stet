@@ -50,7 +50,6 @@ pub fn Wins.blocking_circles(self, leader: Int) -> List<List<Int>> {
   var circles = List<List<Int>>(), shown = Set<Int>()
   starts = [leader] + List.filled_by(@size(), option => option)
   for at, start in starts {
-    invariant every circle in circles { @is_circle(circle) }
     invariant if circles.size == 0 {
       shown.is_empty()
         and every done in starts[..at] { not is_in_the_way[done] or not @is_on_circle(done) }
@@ -61,8 +60,6 @@ pub fn Wins.blocking_circles(self, leader: Int) -> List<List<Int>> {
     } else if @is_on_circle(leader) {
       circles.size > 0 and circles[0][0] == leader
     }
-
-    invariant if not @is_beaten(leader) { circles.size == 0 }
 
     if not is_in_the_way[start] or shown.has(start) { continue }
     circle = @shortest_circle(start) else continue
@@ -98,8 +95,6 @@ fn Wins.leading_to(self, leader: Int) -> List<Bool> {
       and is_found.size == @size()
       and is_found[leader]
       and flags_match(found, is_found)
-    invariant every option in found[..at] { @are_beaters_reached(option, is_found) }
-    invariant @is_beaten(leader) or found == [leader]
 
     spec left = found.size + is_found.count(flag => not flag)
     option = found[at]
@@ -111,7 +106,6 @@ fn Wins.leading_to(self, leader: Int) -> List<Bool> {
         and flags_match(found, is_found)
       invariant every earlier in found[..at] { @are_beaters_reached(earlier, is_found) }
       invariant every earlier in beaters[option][..done] { is_found[earlier] }
-      invariant @is_beaten(leader) or found == [leader]
       invariant left == found.size + is_found.count(flag => not flag)
 
       if is_found[other] { continue }
@@ -140,29 +134,7 @@ fn Wins.beaters(self) -> List<List<Int>> {
 
   var beaters = List.filled(@size(), List<Int>())
   for option, others in @beaten {
-    invariant beaters.size == @size()
-    invariant every b, list in beaters {
-      every a in list { @has(a, b) }
-    }
-
-    invariant every a in 0..option {
-      every b in 0..@size() {
-        if @has(a, b) { beaters[b].has(a) }
-      }
-    }
-
     for at, other in others {
-      invariant beaters.size == @size()
-      invariant every b, list in beaters {
-        every a in list { @has(a, b) }
-      }
-
-      invariant every a in 0..option {
-        every b in 0..@size() {
-          if @has(a, b) { beaters[b].has(a) }
-        }
-      }
-
       invariant every b in others[..at] { beaters[b].has(option) }
 
       beaters[other].push(option)
@@ -189,8 +161,6 @@ fn Wins.shortest_circle(self, start: Int) -> List<Int>? {
   var is_reached = List.filled(@size(), false), at = 0
   while at < visits.size {
     decreases @size() - at
-    invariant 0 <= at <= visits.size and @is_search(start, visits, is_reached)
-    invariant every visit in visits[..at] { @are_beaten_reached(visit.option, is_reached) }
 
     proof pigeonhole_in_range(visits, visit => visit.option, 0, @size())
     option = visits[at].option

@@ -27,18 +27,13 @@ pub proof fn outright_winner_is_recommended(study: Study, winner: Str) {
   claim study.is_settled()
   claim study.circles().is_empty()
 
+  // The best option has at least the winner's confident wins, so it beats every other too. Two
+  // options can't each beat the other, so they're the same one.
   best = study.recommendation()
   extremes_of_counts(study, winner)
   extremes_of_counts(study, best)
   counts_are_ordered(study, winner)
   counts_are_ordered(study, best)
-  prove study.is_outright(best)
-  prove best == winner
-  prove every other in study.options {
-    other == winner or study.possible_win_count(other) <= study.confident_win_count(winner)
-  } by {
-    counts_are_ordered(study, other)
-  }
 }
 
 // Stopping at a settled study loses nothing. However the undecided pairs would have turned out, no

@@ -20,7 +20,6 @@ pub proof fn same_scores(x: Ledger, y: Ledger) {
 
   claim identical(scores(x), scores(y))
 
-  same_pairs(x, y)
   prove every option in 0..x.size() { identical(scores(x)[option], scores(y)[option]) } by {
     same_strength(x, y, option, x.size())
     count_same(range_list(0, x.size()), b => x.beats(option, b), b => y.beats(option, b))

@@ -86,8 +86,6 @@ proof fn walk_back(wins: Wins, is_reached: [Bool], path: [Int]) {
     if path.find(beater) is some(at) {
       circle_is_witness(wins, path[..at + 1])
     } else {
-      prove wins.is_path([beater] + path)
-      pigeonhole_in_range([beater] + path, option => option, 0, wins.size())
       walk_back(wins, is_reached, [beater] + path)
     }
   }

@@ -17,6 +17,5 @@ pub proof fn count_is_less<T: Exact>(items: [T], strict: fn(T) -> Bool, loose: f
   claim items.count(strict) < items.count(loose)
 
   rest = items[..items.size - 1]
-  count_at_most(rest, strict, loose)
   if any item in rest { loose(item) and not strict(item) } { count_is_less(rest, strict, loose) }
 }

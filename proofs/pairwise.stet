@@ -40,6 +40,7 @@ internal proof fn extremes_of_counts(study: Study, option: Str) {
   claim (study.possible_win_count(option) < other_count) == study.is_confidently_beaten(option)
 }
 
+// A confident win is a win, and a win rules out a confident loss.
 internal proof fn counts_are_ordered(study: Study, option: Str) {
   require study.options.has(option)
 
@@ -47,9 +48,6 @@ internal proof fn counts_are_ordered(study: Study, option: Str) {
     <= study.win_count(option)
     <= study.possible_win_count(option)
     < study.options.size
-
-  counts_agree(study)
-  prove ranking.scores(study.ledger).size == study.options.size
 }
 
 // An option that beats the best one can hope for no more wins than the best is sure of. So it has
