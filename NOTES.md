@@ -14,18 +14,21 @@
 ## Rules that must always hold
 1. My wins against you are your losses against me, and we have the same ties.
 2. A report counts once, for the pair that it's about. A skip changes no wins, losses or ties, and
-   a refused report changes nothing.
-3. An option is called the outright winner only when it confidently beats every other.
+   so no bound or conclusion. A refused report changes nothing.
+3. An option is called the outright winner only when it confidently beats every other, and it's then
+   the recommended one.
 4. A pair is never shown in the same order twice running.
 5. No option beats more others than the recommended one does.
 6. Every circle that's shown is real, and if every option is confidently beaten, a circle is shown.
 7. Nobody is asked about a pair that's already decided, and there's a question to ask until the
    result is settled.
+8. A study is settled only when its undecided pairs can't put another option ahead, and it has an
+   outright winner or shows a circle through the recommended option.
 
 ## Other rules
 - The options are fixed when a study starts. Names are compared exactly, and one may be empty.
-- If several options beat as many others, the recommendation goes to the one with more confident
-  wins, then to the one with the greater sum of estimated chances, and then to the earlier one.
+- An estimated chance, which helps to break a draw for the recommendation, counts a tie as half a
+  win, and starts from one imaginary win and one imaginary loss.
 - Every option on a circle that prevents an outright winner appears in at least one circle that's
   shown, but not every possible circle is listed. A shortest one through the recommended option, if
   it's on one, comes first.
@@ -33,4 +36,3 @@
 - A report isn't matched to a question, so one that's sent twice counts twice.
 - A settled study still takes reports, and they can unsettle it.
 - The same calls always give the same questions. Nothing is random.
-- A saved study with a count above 2^53 is refused.

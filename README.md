@@ -58,27 +58,56 @@ it. Its **challenger** is an undecided opponent that has a good chance against i
 asked about. A pair that's mostly skipped is put off while there's anything else to ask.
 
 Time and memory grow with the square of the number of options. Choosing a pair takes about 0.3 ms
-with 100 options, and 0.1 s with 1,000. With 1,000, finding circles can take a second.
+with 100 options, and 0.1 s with 1,000. With 1,000, finding circles can take half a second.
 
 ## What's proved
+Here "confidently beats" means that the lower bound from `bounds` is above 0.5. That such a result
+has more wins than losses is proved. How seldom it's wrong is only tested.
+
 - One option's wins against another are that one's losses, and their ties are the same.
 - A study starts with no results. A report adds one to the right count of the right pair, and
-  changes no other. A skip changes no wins, losses or ties, and a refused report changes nothing.
-- An option is called the outright winner exactly when its lower bound against every other is above
-  0.5, and it then has more wins than losses against each.
+  changes no other. A refused report changes nothing.
+- A skip changes no wins, losses or ties, and no bound. It leaves the recommendation, the outright
+  winner, the circles and `is_settled` as they were. So does a call of `next_pair`.
+- An option is called the outright winner exactly when it confidently beats every other. It's then
+  the recommended option, the study is settled, and no circle is shown.
+- No option beats more others than the recommended one does. A draw goes to the one with more
+  confident wins, then to the greater sum of estimated chances, and then to the earlier one. The
+  formula for an estimated chance is only tested.
+- Every circle that's shown has three or more different options, each confidently beating the next
+  and the last beating the first. If every option is confidently beaten, a circle is shown. If the
+  recommended option isn't confidently beaten, none is.
+- A study is settled exactly when no other option could beat more than the recommended one
+  confidently does, and the recommended one wins outright or is confidently beaten. However the
+  undecided pairs turned out, no option would then beat more others. If it has no outright winner,
+  the first circle that's shown starts at the recommended option.
+- `next_pair` never returns a pair that's confidently decided, and returns none exactly when the
+  study is settled.
 - Each time that `next_pair` returns the same two options, they're the other way round, whatever
   was asked or reported in between.
-- No option beats more others than the recommended one does.
-- `next_pair` never returns a pair that's confidently decided, changes no results, and returns none
-  exactly when `is_settled` is true.
+- A restored study has the same options, confidence, counts and order of showing. A saved form is
+  refused exactly when it has too few options or a repeated one, doesn't have one entry for each
+  pair, or has a count above 2^53. These proofs stop at that form, and leave out its JSON.
 
 ## What's only tested
-- That the bounds are as reliable as stated: against the published formula, and by simulation.
-- The circles and `is_settled`: against a slow model, on every small study of a few kinds of result
-  and on generated ones of six options.
+- That the bounds are as reliable as stated. They're compared with the published formula. The risk
+  for a whole study is worked out exactly for a pair's first 500 wins and losses, with 2 to 1,000
+  options, and simulated in studies of six options with ties and skips.
+- Which circles are shown: that they're shortest, that they include every option on a circle in the
+  recommended option's way, and that circles among the losers are left out. That's checked against a
+  slow model on studies of up to six options, and against the graph library on 25.
 - That the questions are well chosen: on simulated people who tie, skip, favor one side or go in
   circles. With ten options it needs under a third of the questions that taking pairs in turn does.
-- That a saved study carries on as it would have, with its order of showing, and that a malformed
-  one is refused.
+- That a study carries on from its JSON as it would have, with the same bounds and questions, and
+  that malformed JSON is refused.
 
-A confidence that isn't strictly between 0 and 1 is a caller's mistake, and is checked at run time.
+## Can it panic?
+A confidence that isn't strictly between 0 and 1 is a caller's mistake, and is checked at run time
+where it's passed. Apart from that, and running out of memory, a caller can't in practice make a
+study panic. `stet add` counts these without reading the claims:
+
+| What it reports | Can a caller reach it? |
+|-|-|
+| 1 call of `panic`, in `Ledger.entry` | No. That's proved for each call in the table above, and for turning a study into its saved form and back. |
+| 5 unproved guards | Only by counting past 2^56. They add one to a pair's wins, losses, ties, skips or showings. A restored count is at most 2^53, so it would take over 10^16 more calls. |
+| 3 loops that may not terminate | No. They're in the search for circles, and each call in the table above is proved to end. |
