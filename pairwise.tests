@@ -192,6 +192,11 @@ test "questions that are open at once cover every pair, with each option first a
   expect study.options.all(option => asked.count(names => names.starts_with(option)) == 2)
 }
 
+test "people who ask at once get different pairs, after earlier results were reported" {
+  var study = study_with("abc", "ab ba ac ca bc cb", wins: 5)
+  expect List.filled_by(3, _ => study.ask()) == ["ab", "ca", "bc"]
+}
+
 test "the option with nothing against it meets the challenger that has come closest" {
   var study = study_with("abcd", "da db bc ab", wins: 6)
   study.report_many("d", "c", :first, 4)
