@@ -197,6 +197,35 @@ test "people who ask at once get different pairs, after earlier results were rep
   expect List.filled_by(3, _ => study.ask()) == ["ab", "ca", "bc"]
 }
 
+// Something that happens to every pair alike, and so leaves them all equally worth asking about.
+type Round = own_tie | own_skip | own_win_each | asked | asked_and_tied
+
+test "open questions cover every pair, whatever came before" (rounds: [Round]) {
+  var study = study_with(each("abc", "abcde"), "")
+  var pairs = List<Pair>()
+  for at, later in study.options {
+    for earlier in study.options[..at] { pairs.push(pair(earlier, later)) }
+  }
+
+  for round in rounds + [Round.asked] {
+    if round is :asked | :asked_and_tied {
+      asked = List.filled_by(pairs.size, _ => study.ask())
+      expect Set.of(asked.map(names => names.char_list().sorted())).size == pairs.size
+    }
+
+    answers: List<Answer> = match round {
+      :own_tie | :asked_and_tied => [:tie]
+      :own_skip => [:skip]
+      :own_win_each => [:first, :second]
+      :asked => []
+    }
+
+    for shown in pairs {
+      for answer in answers { study.report(shown, answer) }
+    }
+  }
+}
+
 test "the option with nothing against it meets the challenger that has come closest" {
   var study = study_with("abcd", "da db bc ab", wins: 6)
   study.report_many("d", "c", :first, 4)
