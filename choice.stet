@@ -102,13 +102,28 @@ fn doubt(ledger: Ledger, option: Int, other: Int) -> F64 {
 fn information(ledger: Ledger, champion: Int, challenger: Int) -> F64 {
   require ledger.is_pair(champion, challenger)
 
-  // Showings count before they're answered, so that people who ask at once get different pairs.
-  tally = ledger.tally(challenger, champion)
-  asked = max(ledger.showings(champion, challenger), tally.answers() + tally.skips)
-
   // A pair that mostly goes unanswered is put off for longer each time.
-  unanswered = asked - tally.answers()
+  tally = ledger.tally(challenger, champion)
+  unanswered = times_asked(ledger, champion, challenger) - tally.answers()
   reluctance = max(unanswered - tally.answers(), 0)
 
-  (tally.estimate() / F64(asked + 1)).ln() - F64(reluctance)
+  questions = F64(attention(ledger, champion, challenger)) / 2.0
+  (tally.estimate() / (questions + 1.0)).ln() - F64(reluctance)
+}
+
+// How often a pair is known to have been asked about, by this package or by the caller.
+fn times_asked(ledger: Ledger, a: Int, b: Int) -> Int {
+  require ledger.is_pair(a, b)
+
+  tally = ledger.tally(a, b)
+  max(ledger.showings(a, b), tally.answers() + tally.skips)
+}
+
+// How much a pair has been asked about, in half questions. Every showing has to add to this before
+// it's answered, so that people who ask at once get different pairs. It doesn't add to
+// `times_asked` while the caller's own reports keep the answers ahead of the showings.
+fn attention(ledger: Ledger, a: Int, b: Int) -> Int {
+  require ledger.is_pair(a, b)
+
+  ledger.showings(a, b) + times_asked(ledger, a, b)
 }
