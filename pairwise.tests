@@ -254,6 +254,16 @@ test "a rout counts against an option no more than any other confident loss" {
   expect study.ask() is "ac" | "ca"
 }
 
+test "a confident win doesn't count against an option, however narrow it is" {
+  // Both a and b have one confident win and no loss, and a's other pair has been asked less.
+  var study = study_with("abcd", "ac bd", wins: 200)
+  study.report_many("a", "c", :tie, 1500)
+  study.report_many("a", "b", :tie, 4)
+  study.report(pair("b", "c"), :tie)
+  expect study.bounds("a", "c").low > 0.5
+  expect study.ask() is "ad" | "da"
+}
+
 test "a settled study asks nothing, until more reports unsettle it" {
   var study = study_with("abc", "ab ac")
   expect study.next_pair() is none
