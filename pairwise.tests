@@ -264,6 +264,26 @@ test "a confident win doesn't count against an option, however narrow it is" {
   expect study.ask() is "ad" | "da"
 }
 
+// A pair is either open after a few ties, or decided for one side among any number of ties.
+type Standing = open(u8) | first_wins(u8) | second_wins(u8)
+
+test "a decided pair's margin makes no difference to the questions" (standings: [Standing; 6]) {
+  var routs = study_with("abcd", ""), narrow = copy routs
+  for at, names in ["ab", "ac", "ad", "bc", "bd", "cd"] {
+    (answer, count, ties) = match standings[at] {
+      :open(ties) => (Answer.tie, ties % 8, 0)
+      :first_wins(ties) => (Answer.first, 200, 5 * Int(ties))
+      :second_wins(ties) => (Answer.second, 200, 5 * Int(ties))
+    }
+
+    routs.report_many(names[..1], names[1..], answer, count)
+    narrow.report_many(names[..1], names[1..], answer, count)
+    narrow.report_many(names[..1], names[1..], :tie, ties)
+  }
+
+  for _ in 0..10 { expect narrow.ask() == routs.ask() }
+}
+
 test "a settled study asks nothing, until more reports unsettle it" {
   var study = study_with("abc", "ab ac")
   expect study.next_pair() is none
