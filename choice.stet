@@ -92,6 +92,7 @@ fn promise(ledger: Ledger, option: Int) -> F64 {
 fn doubt(ledger: Ledger, option: Int, other: Int) -> F64 {
   require ledger.is_pair(option, other)
 
+  if ledger.confidently_beats(option, other) { return 0.0 }
   tally = ledger.tally(option, other)
   losing = F64(-tally.lead()) / luck(tally, ledger.evidence)
   tying = 1.0 - (ledger.bounds(option, other).high - 0.5) / narrow_hope
