@@ -168,6 +168,29 @@ test "an option that's always skipped takes few questions while there are others
   expect study.circles().size == 1 and not study.is_settled()
 }
 
+test "the best option is found after a spell in which every question was skipped" {
+  var study = Study.new(["1", "2", "0"])
+  _ = run(edit study, 60, (_, _) => :skip)
+  _ = run(edit study, 1000, (a, b) => if a == 0 { :first } else if b == 0 { :second } else { :tie })
+  expect study.outright_winner() == "0"
+}
+
+test "an option that's mildly preferred to all isn't held up by two others that tie" {
+  set_time_limit(120s)
+  var rng = random.new(1), study = new_study(12, edit rng)
+  _ = run(edit study, 100_000, (a, b) => {
+    is_tie = match (min(a, b), max(a, b)) {
+      (0, _) => rng.chance(0.88)
+      (1, 2) => true
+      else => false
+    }
+
+    if is_tie { :tie } else if a < b { :first } else { :second }
+  })
+
+  expect study.outright_winner() == "0"
+}
+
 test "the best option is found despite ties, skips and a liking for the first side" {
   var rng = random.new(each(0..3)), study = new_study(5, edit rng)
   _ = run(edit study, 20_000, (a, b) => match rng.below(10) {
