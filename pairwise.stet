@@ -97,6 +97,18 @@ pub fn Study.next_pair(edit self) -> Pair? {
       and (old self).goes_first(pair.first, pair.second)
   }
 
+  // No pair takes all the questions while another that could still matter goes without.
+  claim if result is some(pair) {
+    every a in @options {
+      every b in @options {
+        if (old self).could_matter(a, b) {
+          (old self).times_asked(pair.first, pair.second)
+            < 16 * @options.size * @options.size * ((old self).times_asked(a, b) + 1)
+        }
+      }
+    }
+  }
+
   // No results change, and only the pair that's shown changes its order.
   claim every a in @options {
     every b in @options {
@@ -335,6 +347,25 @@ pub spec fn Study.confident_win_count(self, option: Str) -> Int {
 // The number of others that haven't confidently beaten `option`, which it could yet beat.
 pub spec fn Study.possible_win_count(self, option: Str) -> Int {
   @options.count(other => other != option and not @confidently_beats(other, option))
+}
+
+// Whether the pair is undecided, and `option` could yet beat more others than any option is sure
+// to.
+pub spec fn Study.could_matter(self, option: Str, other: Str) -> Bool {
+  @is_pair(option, other)
+    and not @confidently_beats(option, other)
+    and not @confidently_beats(other, option)
+    and every rival in @options { @possible_win_count(option) > @confident_win_count(rival) }
+}
+
+// The number of a pair's showings, or of its reports if there are more of those.
+pub spec fn Study.times_asked(self, option: Str, other: Str) -> Int {
+  if @numbers(option, other) returns (a, b) {
+    results = @ledger.tally(a, b)
+    max(@ledger.showings(a, b), results.wins + results.losses + results.ties + results.skips)
+  } else {
+    0
+  }
 }
 
 // The sum of an option's estimated chances against the others.

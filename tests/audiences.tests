@@ -191,6 +191,28 @@ test "an option that's mildly preferred to all isn't held up by two others that 
   expect study.outright_winner() == "0"
 }
 
+type Spell = Int where 0 <= it <= 40
+
+test "an outright winner is found, whatever came first and whatever is said of the rest" (
+  seed: u32,
+  spell: Spell,
+  during_spell: Answer?,
+  about_the_rest: [Answer; 3],
+) {
+  var rng = random.new(seed), study = new_study(4, edit rng)
+  for _ in 0..6 * spell {
+    pair = study.next_pair() else break
+    if during_spell is some(answer) { study.report(pair, answer) }
+  }
+
+  // That's 16 times the questions that it would take to ask about each pair in turn.
+  _ = run(edit study, 16 * 6 * (spell + 30), (a, b) => {
+    if a == 0 { :first } else if b == 0 { :second } else { about_the_rest[a + b - 3] }
+  })
+
+  expect study.outright_winner() == "0"
+}
+
 test "the best option is found despite ties, skips and a liking for the first side" {
   var rng = random.new(each(0..3)), study = new_study(5, edit rng)
   _ = run(edit study, 20_000, (a, b) => match rng.below(10) {
