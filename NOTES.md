@@ -24,6 +24,7 @@
    result is settled.
 8. A study is settled only when its undecided pairs can't put another option ahead, and it has an
    outright winner or shows a circle through the recommended option.
+9. No pair is asked about without limit while another that could change the result waits.
 
 ## Other rules
 - The options are fixed when a study starts. Names are compared exactly, and one may be empty.

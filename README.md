@@ -55,10 +55,13 @@ five and 21 with twenty, and far more answers if a pair is close.
 
 The **champion** is an option that could still beat the most others, and has little evidence against
 it. Its **challenger** is an undecided opponent that has a good chance against it and has seldom been
-asked about. A pair that's mostly skipped is put off while there's anything else to ask.
+asked about. A pair that's mostly skipped or left unanswered is put off, but no pair is dropped. A
+pair **could matter** if it's undecided, and one of its options could yet beat more others than any
+option confidently does. If one of those falls below about an eighth of their average number of
+questions, it's asked next.
 
-Time and memory grow with the square of the number of options. Choosing a pair takes about 0.3 ms
-with 100 options, and 0.1 s with 1,000. With 1,000, finding circles can take half a second.
+Time and memory grow with the square of the number of options. Choosing a pair takes about 1 ms
+with 100 options, and 0.15 s with 1,000. With 1,000, finding circles can take half a second.
 
 ## What's proved
 Here "confidently beats" means that the lower bound from `bounds` is above 0.5. That such a result
@@ -83,6 +86,9 @@ has more wins than losses is proved. How seldom it's wrong is only tested.
   the first circle that's shown starts at the recommended option.
 - `next_pair` never returns a pair that's confidently decided, and returns none exactly when the
   study is settled.
+- No pair is asked about without limit while one that could matter waits. With n options, if such a
+  pair has been asked k times, the pair that `next_pair` returns has been asked fewer than
+  16n²(k + 1) times. That's a loose limit, and how soon a winner is found is only tested.
 - Each time that `next_pair` returns the same two options, they're the other way round, whatever
   was asked or reported in between.
 - A restored study has the same options, confidence, counts and order of showing. A saved form is
@@ -98,6 +104,8 @@ has more wins than losses is proved. How seldom it's wrong is only tested.
   slow model on studies of up to six options, and against the graph library on 25.
 - That the questions are well chosen: on simulated people who tie, skip, favor one side or go in
   circles. With ten options it needs under a third of the questions that taking pairs in turn does.
+  An outright winner is found after a spell of skips, and when it's only mildly preferred. Questions
+  that are open at once are spread over the pairs, whatever was reported before.
 - That a study carries on from its JSON as it would have, with the same bounds and questions, and
   that malformed JSON is refused.
 

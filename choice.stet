@@ -3,15 +3,18 @@
 
 import ./bounds { luck }
 import ./ledger { Ledger }
-import ./ranking
+import ./ranking { Score }
 
 // The cost in promise of one certain loss, which is a weight of about 1 in 1,000. In simulations,
-// anything from 6 to 12 did about as well. It has to be finite, or a favorite with a pair that can
-// never be decided would take every question.
+// anything from 6 to 12 did about as well.
 const cost_of_a_loss = 7.0
 
 // A pair begins to count against an option when its upper bound falls this close to 0.5.
 const narrow_hope = 0.25
+
+// A duel is neglected once the average one has had this many times its attention. In simulations, 8
+// added about 3% to the questions of an ordinary study, and 4 added about 10%.
+const neglect_ratio = 8
 
 pub data Duel { champion: Int, challenger: Int }
 
@@ -29,50 +32,93 @@ pub fn next_duel(ledger: Ledger) -> Duel? {
     }
   }
 
+  // No duel takes all the questions while another that could still matter goes without.
+  claim if result is some(duel) {
+    every champion in 0..ledger.size() {
+      every challenger in 0..ledger.size() {
+        if could_matter(ledger, champion, challenger) {
+          question_count(ledger, duel)
+            < 16 * ledger.size() * ledger.size()
+              * (question_count(ledger, Duel { champion, challenger }) + 1)
+        }
+      }
+    }
+  }
+
   scores = ranking.scores(ledger)
   if ranking.is_settled(scores) { return none }
 
-  // An option is out of the running once it can't hope for more wins than another is sure of.
-  most_confident_wins = ranking.most_confident_wins(scores)
-  var best: Duel? = none, best_value = 0.0
-  for champion, score in scores {
-    invariant if best is some(duel) {
-      ledger.is_open(duel.champion, duel.challenger)
-        and scores[duel.champion].possible_wins > most_confident_wins
-    } else {
-      every done in scores[..champion] { done.possible_wins <= most_confident_wins }
-    }
+  duels = open_duels(ledger, scores)
+  if neglected_duel(ledger, duels) is some(duel) { return duel }
 
-    if score.possible_wins <= most_confident_wins { continue }
-    challenger = best_challenger(ledger, champion) else continue
-    value = promise(ledger, champion) + information(ledger, champion, challenger)
-    if best is none or value > best_value {
-      best = Duel { champion, challenger }
-      best_value = value
-    }
-  }
-
-  best
+  promises = List.filled_by(ledger.size(), option => promise(ledger, option))
+  duels.max_by(duel => {
+    promises[duel.champion] + information(ledger, duel.champion, duel.challenger)
+  })
 }
 
-fn best_challenger(ledger: Ledger, champion: Int) -> Int? {
-  claim if result is some(challenger) {
-    ledger.is_open(champion, challenger)
-  } else {
-    every other in 0..ledger.size() { not ledger.is_open(champion, other) }
+// Each option that's in the running, with each of its undecided opponents.
+fn open_duels(ledger: Ledger, scores: [Score]) -> List<Duel> {
+  require scores.size == ledger.size() > 0
+
+  spec floor = ranking.most_confident_wins(scores)
+
+  claim result.size <= ledger.size() * ledger.size()
+  claim every duel in result {
+    ledger.is_open(duel.champion, duel.challenger) and scores[duel.champion].possible_wins > floor
   }
 
-  var best: Int? = none, best_value = 0.0
-  for challenger in 0..ledger.size() {
-    if not ledger.is_open(champion, challenger) { continue }
-    value = information(ledger, champion, challenger)
-    if best is none or value > best_value {
-      best = challenger
-      best_value = value
+  claim every champion, score in scores {
+    every challenger in 0..ledger.size() {
+      if score.possible_wins > floor and ledger.is_open(champion, challenger) {
+        result.has(Duel { champion, challenger })
+      }
     }
   }
 
-  best
+  // An option is out of the running once it can't hope for more wins than another is sure of.
+  most_confident_wins = ranking.most_confident_wins(scores)
+  var duels = List<Duel>()
+  for champion, score in scores {
+    invariant duels.size <= champion * ledger.size()
+
+    if score.possible_wins <= most_confident_wins { continue }
+    for challenger in 0..ledger.size() {
+      invariant duels.size <= champion * ledger.size() + challenger
+
+      if ledger.is_open(champion, challenger) { duels.push(Duel { champion, challenger }) }
+    }
+  }
+
+  duels
+}
+
+// The duel that has had the least attention, if it would be neglected even after one more question.
+// Doubts and skips can make its weight so small that a tied pair, which is never decided, would
+// otherwise take every question.
+fn neglected_duel(ledger: Ledger, duels: [Duel]) -> Duel? {
+  proved require every duel in duels { ledger.is_pair(duel.champion, duel.challenger) }
+
+  claim if result is some(chosen) {
+    duels.has(chosen) and every duel in duels {
+      question_count(ledger, chosen) <= 2 * question_count(ledger, duel)
+    }
+  } else {
+    every a in duels {
+      every b in duels {
+        question_count(ledger, a) < 16 * duels.size * (question_count(ledger, b) + 1)
+      }
+    }
+  }
+
+  attentions = duels.map(duel => attention(ledger, duel.champion, duel.challenger))
+  least = try attentions.find_min_by(amount => amount)
+  total = attentions.sum(amount => i128(amount))
+  if i128(attentions[least] + 2) * neglect_ratio * duels.size <= total {
+    duels[least]
+  } else {
+    none
+  }
 }
 
 // This is 0 for an option that nothing speaks against, which includes one that's untried.
@@ -127,4 +173,20 @@ fn attention(ledger: Ledger, a: Int, b: Int) -> Int {
   require ledger.is_pair(a, b)
 
   ledger.showings(a, b) + times_asked(ledger, a, b)
+}
+
+// The claims above are written in terms of these definitions.
+
+pub spec fn could_matter(ledger: Ledger, champion: Int, challenger: Int) -> Bool {
+  ledger.is_open(champion, challenger) and every other in 0..ledger.size() {
+    ranking.possible_win_count(ledger, champion) > ranking.confident_win_count(ledger, other)
+  }
+}
+
+pub spec fn question_count(ledger: Ledger, duel: Duel) -> Int {
+  if ledger.is_pair(duel.champion, duel.challenger) {
+    times_asked(ledger, duel.champion, duel.challenger)
+  } else {
+    0
+  }
 }

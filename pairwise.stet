@@ -121,6 +121,7 @@ pub fn Study.next_pair(edit self) -> Pair? {
   }
 
   duel = try choice.next_duel(@ledger)
+  proof neglect_agrees(self)
   (first, second) = @ledger.show(duel.champion, duel.challenger)
   Pair { first: @options[first], second: @options[second] }
 }

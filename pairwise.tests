@@ -245,6 +245,15 @@ test "a pair that's mostly answered isn't put off by a few skips" {
   expect study.ask() is "ab" | "ba"  // It has been asked six times, and the others eight.
 }
 
+test "skipped pairs take turns again once they're under an eighth of the average" {
+  var study = study_with("abc", "")
+  for other in ["a", "b"] { study.report_many(other, "c", :skip, 20) }
+  study.report_many("a", "b", :tie, 400)
+  expect study.ask() == "ab"
+  study.report_many("a", "b", :tie, 200)
+  expect List.filled_by(4, _ => study.ask()) == ["ca", "bc", "ac", "cb"]
+}
+
 test "a rout counts against an option no more than any other confident loss" {
   // Each option has one loss, and a and c have lost by far more than b and d.
   var study = study_with("abcd", "ab bc cd da")

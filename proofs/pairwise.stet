@@ -30,6 +30,19 @@ proof fn counts_agree_up_to(study: Study, at: Int, end: Int) {
   if end > 0 { counts_agree_up_to(study, at, end - 1) }
 }
 
+// The same pairs could matter, and have been asked as often, by name as by number.
+proof fn neglect_agrees(study: Study) {
+  claim every a, first in study.options {
+    every b, second in study.options {
+      study.could_matter(first, second) == choice.could_matter(study.ledger, a, b)
+        and study.times_asked(first, second)
+          == choice.question_count(study.ledger, choice.Duel { champion: a, challenger: b })
+    }
+  }
+
+  counts_agree(study)
+}
+
 // What it means for an option's counts to take in all of the others.
 internal proof fn extremes_of_counts(study: Study, option: Str) {
   require study.options.has(option)
