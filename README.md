@@ -93,7 +93,8 @@ has more wins than losses is proved. How seldom it's wrong is only tested.
   was asked or reported in between.
 - A restored study has the same options, confidence, counts and order of showing. A saved form is
   refused exactly when it has too few options or a repeated one, doesn't have one entry for each
-  pair, or has a count above 2^53. These proofs stop at that form, and leave out its JSON.
+  pair, or has a count above 2^53. One with the wrong number of entries is refused in time that
+  doesn't depend on its names. These proofs stop at that form, and leave out its JSON.
 
 ## What's only tested
 - That the bounds are as reliable as stated. They're compared with the published formula. The risk

@@ -313,8 +313,10 @@ pub Study is StandIn {
         and are_distinct((old form).options)
         and (old form).is_complete())
 
+    // The pairs are checked first, since comparing the names takes a step for every pair.
+    ledger = try saved.ledger_of(form)
     if problem_with(form.options) is not none { return none }
-    Study { ledger: try saved.ledger_of(form), options: form.options }
+    Study { ledger, options: form.options }
   }
 }
 
