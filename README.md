@@ -91,10 +91,12 @@ has more wins than losses is proved. How seldom it's wrong is only tested.
   16n²(k + 1) times. That's a loose limit, and how soon a winner is found is only tested.
 - Each time that `next_pair` returns the same two options, they're the other way round, whatever
   was asked or reported in between.
-- A restored study has the same options, confidence, counts and order of showing. A saved form is
-  refused exactly when it has too few options or a repeated one, doesn't have one entry for each
-  pair, or has a count above 2^53. One with the wrong number of entries is refused in time that
-  doesn't depend on its names. These proofs stop at that form, and leave out its JSON.
+- A study keeps the confidence that it was started with.
+- A restored study has the same options, confidence, counts and order of showing, and the same
+  bounds and conclusions. A saved form is refused exactly when it has too few options or a repeated
+  one, doesn't have one entry for each pair, or has a count above 2^53. One with the wrong number of
+  entries is refused in a number of steps that doesn't depend on its names. These proofs stop at
+  that form, and leave out its JSON.
 
 ## What's only tested
 - That the bounds are as reliable as stated. They're compared with the published formula. The risk

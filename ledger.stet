@@ -107,6 +107,10 @@ fn Ledger.entry(self, a: Int, b: Int) -> edit Entry {
   @rows[max(a, b)].get(min(a, b)) else panic("each row has an entry for every lower option")
 }
 
+pub spec fn Ledger.is_held_to(self, confidence: Confidence) -> Bool {
+  identical(@confidence, confidence) and identical(@evidence, evidence_needed(confidence, @size()))
+}
+
 // Whether two ledgers need the same evidence, and have the same wins, losses and ties.
 pub spec fn Ledger.has_same_answers(self, other: Ledger) -> Bool {
   @size() == other.size() and identical(@evidence, other.evidence) and every a in 0..@size() {

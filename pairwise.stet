@@ -58,7 +58,10 @@ pub fn Study.new(take options: List<Text>, confidence: Confidence = 0.95) -> Stu
   claim never panics
   claim terminates
   claim succeeds == (old options.size >= 2 and are_distinct(old options))
-  claim if succeeds { result.options == old options }
+  claim if succeeds {
+    result.options == old options and result.is_held_to(confidence)
+  }
+
   claim if succeeds {
     every a in result.options {
       every b in result.options { a == b or result.tally(a, b) == Tally {} }
@@ -87,6 +90,7 @@ pub fn Study.next_pair(edit self) -> Pair? {
   claim terminates
   claim (result is none) == (old self).is_settled()
   claim if result is none { identical(self, old self) }
+  claim every level: Confidence { @is_held_to(level) == (old self).is_held_to(level) }
   claim @options == old @options
   claim @has_same_answers(old self)
 
@@ -132,6 +136,7 @@ pub fn Study.report(edit self, pair: Pair, answer: Answer) fails Problem {
   claim terminates
   claim succeeds == @is_pair(pair.first, pair.second)
   claim if fails { identical(self, old self) }
+  claim every level: Confidence { @is_held_to(level) == (old self).is_held_to(level) }
   claim @options == old @options
   claim if answer is :skip { @has_same_answers(old self) }
 
@@ -312,6 +317,7 @@ pub Study is StandIn {
       == ((old form).options.size >= 2
         and are_distinct((old form).options)
         and (old form).is_complete())
+    claim if result is some(study) { study.is_held_to((old form).confidence) }
 
     // The pairs are checked first, since comparing the names takes a step for every pair.
     ledger = try saved.ledger_of(form)
@@ -393,6 +399,11 @@ pub spec fn Study.is_real(self, circle: Circle) -> Bool {
     and are_distinct(names)
     and (every at in 1..names.size { @confidently_beats(names[at - 1], names[at]) })
     and @confidently_beats(names[names.size - 1], names[0])
+}
+
+// Whether this is the study's confidence, and its bounds need the evidence that goes with that.
+pub spec fn Study.is_held_to(self, confidence: Confidence) -> Bool {
+  @ledger.is_held_to(confidence)
 }
 
 // Whether two studies differ only in their skips, and in what they've shown.

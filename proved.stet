@@ -3,7 +3,8 @@
 import cost
 
 import ./pairwise {
-  Answer, Pair, SavedStudy, Study, counts_are_ordered, extremes_of_counts, same_answers_agree,
+  Answer, Confidence, Pair, SavedStudy, Study, counts_are_ordered, extremes_of_counts,
+  same_answers_agree,
 }
 import ./proofs/counting { count_at_most }
 
@@ -92,6 +93,30 @@ pub proof fn restoring_loses_nothing(study: Study, restored: Study) {
           and restored.goes_first(a, b) == study.goes_first(a, b))
     }
   }
+}
+
+// It also has the same bounds, and so the same conclusions. `Study.new` and restoring both give a
+// study that's held to its confidence, and `next_pair` and `report` keep it so.
+pub proof fn restoring_changes_no_conclusion(
+  study: Study,
+  confidence: Confidence,
+  restored: Study,
+) {
+  require study.is_held_to(confidence)
+  require identical(Study.from_stand_in(study.stand_in()), some(restored))
+
+  claim every a in study.options {
+    every b in study.options {
+      a == b or identical(restored.bounds(a, b), study.bounds(a, b))
+    }
+  }
+
+  claim restored.recommendation() == study.recommendation()
+  claim restored.outright_winner() == study.outright_winner()
+  claim restored.circles() == study.circles()
+  claim restored.is_settled() == study.is_settled()
+
+  only_answers_count(study, restored)
 }
 
 // A study can be restored unless it has a count above 2^53.

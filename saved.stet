@@ -36,13 +36,13 @@ pub fn ledger_of(study: SavedStudy) -> Ledger? {
   claim (result is not none) == study.is_complete()
   claim if result is some(ledger) { ledger.size() == study.options.size }
   claim if result is some(ledger) {
-    identical(ledger.confidence, study.confidence) and are_pairs_of(study.pairs, ledger)
+    ledger.is_held_to(study.confidence) and are_pairs_of(study.pairs, ledger)
   }
 
   if not study.has_every_pair() { return none }
   var ledger = Ledger.new(study.options.size, study.confidence)
   for later, row in study.pairs {
-    invariant ledger.size() == study.options.size and identical(ledger.confidence, study.confidence)
+    invariant ledger.size() == study.options.size and ledger.is_held_to(study.confidence)
     invariant every b in 0..later {
       every a in 0..b {
         study.pairs[b][a].fits() and study.pairs[b][a].is_of(ledger, a, b)
@@ -50,8 +50,7 @@ pub fn ledger_of(study: SavedStudy) -> Ledger? {
     }
 
     for earlier, pair in row {
-      invariant ledger.size() == study.options.size
-        and identical(ledger.confidence, study.confidence)
+      invariant ledger.size() == study.options.size and ledger.is_held_to(study.confidence)
       invariant every b in 0..later {
         every a in 0..b {
           study.pairs[b][a].fits() and study.pairs[b][a].is_of(ledger, a, b)
