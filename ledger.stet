@@ -89,6 +89,8 @@ pub fn Ledger.goes_first(self, option: Int, other: Int) -> Bool {
 pub fn Ledger.show(edit self, a: Int, b: Int) -> (Int, Int) {
   require @is_pair(a, b)
 
+  claim @size() == (old self).size() and @is_pair(result.0, result.1)
+
   order = if @goes_first(a, b) { (a, b) } else { (b, a) }
   @entry(a, b).showings += 1
   order
