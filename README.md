@@ -16,7 +16,7 @@ fn ask(pair: Pair) -> Answer {
 fn main() {
   var study = Study.new(["flat", "warm", "bright"])
 
-  // Always set a budget: if the best two are equally good, a study may never settle.
+  // Always set a budget: if the best option ties with any other, a study may never settle.
   for _ in 0..200 {
     pair = study.next_pair() else break
     study.report(pair, ask(pair))
@@ -34,8 +34,8 @@ a listener whose preferences run in a circle.
 | Call | What it does |
 |-|-|
 | `Study.new(options, confidence = 0.95)` | Starts a study of two or more different names. |
-| `next_pair()` | Returns the two options to show, in order, or none once the study is settled. Several questions can be open at once. |
-| `report(pair, answer)` | Records an answer. The pair can be one that you chose yourself. |
+| `next_pair()` | Returns the two options to show, in order, or none once the study is settled. Call it once for each showing. Several questions can be open at once. |
+| `report(pair, answer)` | Records an answer. The pair can be one that you chose yourself, and its order is then yours to alternate. |
 | `recommendation()` | The option that beats the most others so far. It's a best guess at any time. |
 | `outright_winner()` | The option that confidently beats every other, if there is one. |
 | `circles()` | The circles that prevent an outright winner, such as `bright > bassy > warm > bright`. |
@@ -49,9 +49,10 @@ between sessions, use `json.encode(study)` and `json.decode<Study>(text)`.
 ## How it decides
 An option **beats** another if it has more wins than losses against it, and **confidently beats** it
 if the lower bound is above 0.5. With the default confidence, there's at most a 5% chance that any
-bound in a study is ever wrong, however often you look. That assumes that answers are independent
-and that tastes don't change. It takes 10 straight wins to be confident with two options, 15 with
-five and 21 with twenty, and far more answers if a pair is close.
+bound in a study is ever wrong, however often you look. That assumes that answers are independent,
+that tastes don't change and, if people favor one side, that both orders are answered as often. It
+takes 10 straight wins to be confident with two options, 15 with five and 21 with twenty, and far
+more answers if a pair is close.
 
 The **champion** is an option that could still beat the most others, and has little evidence against
 it. Its **challenger** is an undecided opponent that has a good chance against it and has seldom been
@@ -61,11 +62,13 @@ option confidently does. If one of those falls below about an eighth of their av
 questions, it's asked next.
 
 Time and memory grow with the square of the number of options. Choosing a pair takes about 1 ms
-with 100 options, and 0.15 s with 1,000. With 1,000, finding circles can take half a second.
+with 100 options, and 0.15 s with 1,000. Finding circles can grow with the cube: it can take half a
+second with 1,000 options.
 
 ## What's proved
 Here "confidently beats" means that the lower bound from `bounds` is above 0.5. That such a result
-has more wins than losses is proved. How seldom it's wrong is only tested.
+has more wins than losses is proved. That enough wins lead to one, and how seldom it's wrong, are
+only tested.
 
 - One option's wins against another are that one's losses, and their ties are the same.
 - A study starts with no results. A report adds one to the right count of the right pair, and
@@ -76,6 +79,7 @@ has more wins than losses is proved. How seldom it's wrong is only tested.
   the recommended option, the study is settled, and no circle is shown.
 - No option beats more others than the recommended one does. A draw goes to the one with more
   confident wins, then to the greater sum of estimated chances, and then to the earlier one. The
+  sums are compared as floats, so between equal records, rounding may pick the later option. The
   formula for an estimated chance is only tested.
 - Every circle that's shown has three or more different options, each confidently beating the next
   and the last beating the first. If every option is confidently beaten, a circle is shown. If the

@@ -263,8 +263,8 @@ pub fn Study.circles(self) -> List<Circle> {
 }
 
 // Whether there are enough answers: no option can beat more others than the recommended one, which
-// is either the outright winner or caught in a circle. A study whose best options are exactly as
-// good as each other may never settle.
+// is either the outright winner or caught in a circle. A study whose best option ties with any
+// other may never settle.
 pub fn Study.is_settled(self) -> Bool {
   claim never panics
   claim terminates
