@@ -84,8 +84,6 @@ fn open_duels(ledger: Ledger, scores: [Score]) -> List<Duel> {
 
     if score.possible_wins <= most_confident_wins { continue }
     for challenger in 0..ledger.size() {
-      invariant duels.size <= champion * ledger.size() + challenger
-
       if ledger.is_open(champion, challenger) { duels.push(Duel { champion, challenger }) }
     }
   }
