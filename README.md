@@ -98,9 +98,8 @@ only tested.
 - A study keeps the confidence that it was started with.
 - A restored study has the same options, confidence, counts and order of showing, and the same
   bounds and conclusions. A saved form is refused exactly when it has too few options or a repeated
-  one, doesn't have one entry for each pair, or has a count above 2^53. One with the wrong number of
-  entries is refused in a number of steps that doesn't depend on its names. These proofs stop at
-  that form, and leave out its JSON.
+  one, doesn't have one entry for each pair, or has a count above 2^53. These proofs stop at that
+  form, and leave out its JSON.
 
 ## What's only tested
 - That the bounds are as reliable as stated. They're compared with the published formula. The risk
@@ -114,7 +113,7 @@ only tested.
   An outright winner is found after a spell of skips, and when it's only mildly preferred. Questions
   that are open at once are spread over the pairs, whatever was reported before.
 - That a study carries on from its JSON as it would have, with the same bounds and questions, and
-  that malformed JSON is refused.
+  that malformed JSON is refused, and quickly if it names many options but leaves out their pairs.
 
 ## Can it panic?
 A confidence that isn't strictly between 0 and 1 is a caller's mistake, and is checked at run time

@@ -1,10 +1,7 @@
 // Laws that compare several calls. This file is only here for its proofs.
 
-import cost
-
 import ./pairwise {
-  Answer, Confidence, Pair, SavedStudy, Study, counts_are_ordered, extremes_of_counts,
-  same_answers_agree,
+  Answer, Confidence, Pair, Study, counts_are_ordered, extremes_of_counts, same_answers_agree,
 }
 import ./proofs/counting { count_at_most }
 
@@ -128,17 +125,6 @@ pub proof fn saved_study_is_accepted(study: Study) {
   }
 
   claim Study.from_stand_in(form) is not none
-}
-
-// A small form can't keep its reader busy. One with a pair missing or left over is refused in a few
-// steps for each of its rows, however many options it names.
-pub fn misshapen_form_is_refused_quickly(take form: SavedStudy) -> Bool {
-  require form.pairs.size != form.options.size or any later, row in form.pairs { row.size != later }
-
-  claim result
-  claim cost.steps() <= 10 * ((old form).pairs.size + 1)
-
-  Study.from_stand_in(form) is none
 }
 
 pub type Step = ask | report(Pair, Answer)

@@ -7,10 +7,15 @@ import pairwise { Study }
 const option_count = 400_000
 
 fn main() {
-  options = List.filled_by(option_count, number => "\"{number.zero_pad(6)}\"")
-  text = `{"options":[` + options.join(",") + `],"confidence":0.9,"pairs":[]}`
+  names = List.filled_by(option_count, number => "\"{number.zero_pad(6)}\"").join(",")
 
-  start = Clock.monotonic()
-  if json.try_decode<Study>(text) is not none { panic("expected it to be refused") }
-  if Clock.monotonic() - start > 10s { panic("expected it to be refused within 10 s") }
+  // There are no rows of pairs, too few, one for each option but all empty, or too many.
+  for row_count in [0, 1, option_count, option_count + 1] {
+    rows = List.filled_by(row_count, _ => "[]").join(",")
+    text = `{"options":[` + names + `],"confidence":0.9,"pairs":[` + rows + "]}"
+
+    start = Clock.monotonic()
+    if json.try_decode<Study>(text) is not none { panic("expected {row_count} rows to be refused") }
+    if Clock.monotonic() - start > 10s { panic("expected {row_count} rows to take under 10 s") }
+  }
 }
