@@ -137,8 +137,8 @@ fn doubt(ledger: Ledger, option: Int, other: Int) -> F64 {
   require ledger.is_pair(option, other)
 
   if ledger.confidently_beats(option, other) { return 0.0 }
-  tally = ledger.tally(option, other)
-  losing = F64(-tally.lead()) / luck(tally, ledger.evidence)
+  against = ledger.tally(other, option)
+  losing = F64(against.lead()) / luck(against, ledger.evidence)
   tying = 1.0 - (ledger.bounds(option, other).high - 0.5) / narrow_hope
   max(losing, tying).clamp(0.0, 1.0)
 }

@@ -1,6 +1,6 @@
 // The results for every pair of options. Options are numbered from 0.
 
-import ./bounds { Bounds, Confidence, evidence_needed }
+import ./bounds { Bounds, Confidence, evidence_needed, lower_bound }
 import ./tally { Answer, Tally }
 
 type Entry { tally: Tally = Tally {}, showings: Size = 0 }
@@ -52,6 +52,13 @@ pub fn Ledger.bounds(self, option: Int, other: Int) -> Bounds {
   Bounds.of(@tally(option, other), @evidence)
 }
 
+// The same as `bounds(option, other).low`, for half the work.
+pub fn Ledger.low(self, option: Int, other: Int) -> F64 {
+  require @is_pair(option, other)
+
+  lower_bound(@tally(option, other), @evidence)
+}
+
 // Whether `option` has won against `other` more often than it has lost.
 pub fn Ledger.beats(self, option: Int, other: Int) -> Bool {
   @is_pair(option, other) and @tally(option, other).lead() > 0
@@ -60,7 +67,7 @@ pub fn Ledger.beats(self, option: Int, other: Int) -> Bool {
 pub fn Ledger.confidently_beats(self, option: Int, other: Int) -> Bool {
   claim if result { @beats(option, other) }
 
-  @is_pair(option, other) and @bounds(option, other).low > 0.5
+  @is_pair(option, other) and @low(option, other) > 0.5
 }
 
 // Whether these are two options of which neither confidently beats the other.

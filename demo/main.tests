@@ -6,12 +6,12 @@ test "one listener has an outright winner, and the other a circle" {
   expect code == 0
   conclusions = stdout.out.utf8_lossy().lines().filter(line => not line.contains("against"))
   expect conclusions == [
-    "A listener with a favorite: settled after 84 questions",
+    "A listener with a favorite: settled after 80 questions",
     "  Recommended: warm",
     "  Outright winner: warm",
-    "A listener who goes in circles: settled after 130 questions",
-    "  Recommended: bright",
+    "A listener who goes in circles: settled after 143 questions",
+    "  Recommended: bassy",
     "  Outright winner: none",
-    "  Circle: bright > bassy > warm > bright",
+    "  Circle: bassy > warm > bright > bassy",
   ]
 }
