@@ -3,6 +3,9 @@
 import ./bounds { Bounds, Confidence, evidence_needed, lower_bound }
 import ./tally { Answer, Tally }
 
+// A chance of being preferred that's less than this far below 0.5 is as good as even.
+pub type Margin = F64 where 0.0 <= it < 0.5, "must be at least 0 and less than 0.5"
+
 type Entry { tally: Tally = Tally {}, showings: Size = 0 }
 
 // Each pair is stored once, so its two sides can't disagree. For `lower < higher`, the pair is at
@@ -11,16 +14,18 @@ pub type Ledger {
   rows: List<List<Entry>>,
   pub readonly confidence: Confidence,
   pub readonly evidence: F64,
+  pub margin: Margin,
 }
   claim every higher, row in @rows { row.size == higher }
 
-pub fn Ledger.new(option_count: Size, confidence: Confidence) -> Ledger {
+pub fn Ledger.new(option_count: Size, confidence: Confidence, margin: Margin) -> Ledger {
   claim result.size() == option_count
 
   Ledger {
     rows: List.filled_by(option_count, higher => List.filled(higher, Entry {})),
     confidence,
     evidence: evidence_needed(confidence, option_count),
+    margin,
   }
 }
 

@@ -21,6 +21,7 @@ import ./tally
 pub type Answer = tally.Answer
 pub type Bounds = bounds.Bounds
 pub type Confidence = bounds.Confidence
+pub type Margin = ledger.Margin
 pub type SavedPair = saved.SavedPair
 pub type SavedStudy = saved.SavedStudy
 pub type Tally = tally.Tally
@@ -35,7 +36,7 @@ Circle is Shown {
   fn text(self) -> Text { (@options + @options.first_items(1)).join(" > ") }
 }
 
-pub type Problem = too_few_options | repeated_option(Text) | unknown_option(Text)
+pub type Problem = too_few_options | repeated_option(Text) | unknown_option(Text) | invalid_margin
 
 Problem is Shown {
   fn text(self) -> Text {
@@ -43,6 +44,7 @@ Problem is Shown {
       :too_few_options => "a study needs at least two options"
       :repeated_option(name) => "the option \"{name}\" is given twice"
       :unknown_option(name) => "the study has no option \"{name}\""
+      :invalid_margin => "a margin must be at least 0 and less than 0.5"
     }
   }
 }
@@ -53,13 +55,17 @@ pub type Study { pub readonly options: List<Text>, ledger: Ledger }
   claim are_distinct(@options)
 
 // Starts a study of two or more options, each with a different name. A higher confidence makes a
-// false result less likely, and takes more answers.
-pub fn Study.new(take options: List<Text>, confidence: Confidence = 0.95) -> Study fails Problem {
+// false result less likely, and takes more answers. See `set_margin` for the margin.
+pub fn Study.new(
+  take options: List<Text>,
+  confidence: Confidence = 0.95,
+  margin: F64 = 0.0,
+) -> Study fails Problem {
   claim never panics
   claim terminates
-  claim succeeds == (old options.size >= 2 and are_distinct(old options))
+  claim succeeds == (old options.size >= 2 and are_distinct(old options) and 0.0 <= margin < 0.5)
   claim if succeeds {
-    result.options == old options and result.is_held_to(confidence)
+    result.options == old options and result.is_held_to(confidence) and result.margin() == margin
   }
 
   claim if succeeds {
@@ -69,7 +75,11 @@ pub fn Study.new(take options: List<Text>, confidence: Confidence = 0.95) -> Stu
   }
 
   if problem_with(options) is some(problem) { fail problem }
-  Study { ledger: Ledger.new(options.size, confidence), options }
+  Study { ledger: Ledger.new(options.size, confidence, checked_margin(margin)), options }
+}
+
+fn checked_margin(margin: F64) -> Margin fails Problem {
+  Margin.of(margin) else fail :invalid_margin
 }
 
 fn problem_with(options: [Text]) -> Problem? {
@@ -83,6 +93,38 @@ fn problem_with(options: [Text]) -> Problem? {
   none
 }
 
+// How small a difference doesn't matter.
+pub fn Study.margin(self) -> F64 {
+  claim never panics
+  claim terminates
+  claim 0.0 <= result < 0.5
+
+  @ledger.margin
+}
+
+// Says how small a difference doesn't matter, from 0 up to but not including 0.5. With 0.1, an
+// option is good enough once it's sure to be preferred to each other over 40% of the time.
+pub fn Study.set_margin(edit self, margin: F64) fails Problem {
+  claim never panics
+  claim terminates
+  claim succeeds == (0.0 <= margin < 0.5)
+  claim if succeeds { @margin() == margin } else { identical(self, old self) }
+  claim every level: Confidence { @is_held_to(level) == (old self).is_held_to(level) }
+  claim @has_same_answers(old self)
+
+  claim every a in @options {
+    every b in @options {
+      if a != b {
+        @tally(a, b) == (old self).tally(a, b)
+          and @times_asked(a, b) == (old self).times_asked(a, b)
+          and @goes_first(a, b) == (old self).goes_first(a, b)
+      }
+    }
+  }
+
+  @ledger.margin = checked_margin(margin)
+}
+
 // Chooses the two options to show next, or returns none if the study is settled. Each call counts
 // as a showing, so the pair comes the other way round next time, whether or not it's answered.
 pub fn Study.next_pair(edit self) -> Pair? {
@@ -91,7 +133,7 @@ pub fn Study.next_pair(edit self) -> Pair? {
   claim (result is none) == (old self).is_settled()
   claim if result is none { identical(self, old self) }
   claim every level: Confidence { @is_held_to(level) == (old self).is_held_to(level) }
-  claim @options == old @options
+  claim @options == old @options and identical(@margin(), (old self).margin())
   claim @has_same_answers(old self)
 
   claim if result is some(pair) {
@@ -137,7 +179,7 @@ pub fn Study.report(edit self, pair: Pair, answer: Answer) fails Problem {
   claim succeeds == @is_pair(pair.first, pair.second)
   claim if fails { identical(self, old self) }
   claim every level: Confidence { @is_held_to(level) == (old self).is_held_to(level) }
-  claim @options == old @options
+  claim @options == old @options and identical(@margin(), (old self).margin())
   claim if answer is :skip { @has_same_answers(old self) }
 
   // The answer is counted once, and a skip leaves the wins, losses and ties as they were.
@@ -306,7 +348,12 @@ pub Study is StandIn {
   fn stand_in(self) -> SavedStudy {
     claim never panics
 
-    SavedStudy { options: @options, confidence: @ledger.confidence, pairs: saved.pairs_of(@ledger) }
+    SavedStudy {
+      options: @options,
+      confidence: @ledger.confidence,
+      margin: @ledger.margin,
+      pairs: saved.pairs_of(@ledger),
+    }
   }
 
   rejection = "must have two or more different options, and counts of at most 2^53 for each pair"
@@ -406,7 +453,7 @@ pub spec fn Study.is_held_to(self, confidence: Confidence) -> Bool {
   @ledger.is_held_to(confidence)
 }
 
-// Whether two studies differ only in their skips, and in what they've shown.
+// Whether two studies differ only in their skips, their margins and what they've shown.
 pub spec fn Study.has_same_answers(self, other: Study) -> Bool {
   @options == other.options and @ledger.has_same_answers(other.ledger)
 }

@@ -37,6 +37,7 @@ test "a problem says what was wrong" {
   expect "{Problem.too_few_options}" == "a study needs at least two options"
   expect "{Problem.repeated_option("warm")}" == `the option "warm" is given twice`
   expect "{Problem.unknown_option("loud")}" == `the study has no option "loud"`
+  expect "{Problem.invalid_margin}" == "a margin must be at least 0 and less than 0.5"
 }
 
 fn Study.report_many(edit self, first: Str, second: Str, answer: Answer, count: Int) {

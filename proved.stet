@@ -76,13 +76,14 @@ pub proof fn only_answers_count(before: Study, after: Study) {
   if after.outright_winner() is some(winner) { outright_winner_is_recommended(after, winner) }
 }
 
-// A restored study has the same options, confidence, results and order of showing. This is
+// A restored study has the same options, confidence, margin, results and order of showing. This is
 // about the form that's saved, and leaves out writing it as JSON and reading that.
 pub proof fn restoring_loses_nothing(study: Study, restored: Study) {
   require identical(Study.from_stand_in(study.stand_in()), some(restored))
 
   claim restored.options == study.options
   claim identical(restored.stand_in().confidence, study.stand_in().confidence)
+  claim identical(restored.margin(), study.margin())
   claim every a in study.options {
     every b in study.options {
       a == b

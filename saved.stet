@@ -1,15 +1,21 @@
-// The form in which a study is saved. Nothing here has a default, so that a damaged field is
-// refused and isn't read as 0.
+// The form in which a study is saved. Only the margin has a default, since older saves have none.
+// Any other field that's damaged is refused, and isn't read as 0.
 
 import ./bounds { Confidence }
-import ./ledger { Ledger }
+import ./ledger { Ledger, Margin }
 import ./tally { Tally }
 
 // Many JSON readers round a larger number, and this leaves a restored study room to go on counting.
 const max_count = 1 << 53
 
 // `pairs[later][earlier]` is the pair of those two options, as the earlier one sees it.
-pub data SavedStudy { options: List<Text>, confidence: Confidence, pairs: List<List<SavedPair>> }
+pub data SavedStudy {
+  options: List<Text>,
+  confidence: Confidence,
+  margin: Margin = 0.0,
+  pairs: List<List<SavedPair>>,
+}
+
 pub data SavedPair { wins: Size, losses: Size, ties: Size, skips: Size, showings: Size }
 
 pub fn pairs_of(ledger: Ledger) -> List<List<SavedPair>> {
@@ -35,12 +41,13 @@ fn SavedStudy.has_every_pair(self) -> Bool {
 pub fn ledger_of(study: SavedStudy) -> Ledger? {
   claim (result is not none) == study.is_complete()
   claim if result is some(ledger) { ledger.size() == study.options.size }
+  claim if result is some(ledger) { identical(ledger.margin, study.margin) }
   claim if result is some(ledger) {
     ledger.is_held_to(study.confidence) and are_pairs_of(study.pairs, ledger)
   }
 
   if not study.has_every_pair() { return none }
-  var ledger = Ledger.new(study.options.size, study.confidence)
+  var ledger = Ledger.new(study.options.size, study.confidence, study.margin)
   for later, row in study.pairs {
     invariant ledger.size() == study.options.size and ledger.is_held_to(study.confidence)
     invariant every b in 0..later {

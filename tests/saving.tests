@@ -1,13 +1,13 @@
 import json
-import pairwise { Answer, Pair, Study }
+import pairwise { Answer, Pair, Study, Tally }
 
-const sample = `{"options":["warm","flat"],"confidence":0.9,"pairs":[[],[`
+const sample = `{"options":["warm","flat"],"confidence":0.9,"margin":0.25,"pairs":[[],[`
   + `{"wins":1,"losses":2,"ties":0,"skips":1,"showings":1}]]}`
 
 const unasked = `{"wins":0,"losses":0,"ties":0,"skips":0,"showings":0}`
 
 test "the saved form stays as it is" {
-  var study = Study.new(["warm", "flat"], confidence: 0.9)
+  var study = Study.new(["warm", "flat"], confidence: 0.9, margin: 0.25)
   expect study.next_pair() == Pair { first: "warm", second: "flat" }
   for answer in [Answer.first, :first, :second, :skip] {
     study.report(Pair { first: "flat", second: "warm" }, answer)
@@ -18,8 +18,20 @@ test "the saved form stays as it is" {
   expect restored.next_pair() == Pair { first: "flat", second: "warm" }
 }
 
+test "a save from before there were margins has a margin of 0, and can be given one" {
+  var study = json.decode<Study>(
+    `{"options":["a","b"],"confidence":0.95,"pairs":[[],[`
+      + `{"wins":2,"losses":0,"ties":0,"skips":0,"showings":2}]]}`
+  )
+
+  expect study.margin() == 0.0 and study.tally("a", "b") == Tally { wins: 2 }
+  study.set_margin(0.1)
+  expect json.decode<Study>(json.encode(study)).margin() == 0.1
+}
+
 test "a study that's saved at every step goes the same way as one that isn't" (answers: [Answer?]) {
-  var kept = Study.new(["a", "b", "c", "d"], confidence: 0.6), restored = copy kept
+  var kept = Study.new(["a", "b", "c", "d"], confidence: 0.6, margin: each(0.0, 0.45))
+  var restored = copy kept
   for answer in answers {
     restored = json.decode<Study>(json.encode(restored))
     pair = kept.next_pair()
@@ -42,6 +54,9 @@ test "a damaged study is refused" {
     (`}]]`, `},{"wins":0,"losses":0,"ties":0,"skips":0,"showings":0}]]`),
     (`0.9`, `1`),
     (`0.9`, `0`),
+    (`0.25`, `0.5`),
+    (`0.25`, `-0.1`),
+    (`0.25`, `null`),
     (`"wins"`, `"wons"`),
     (`"wins":1`, `"wins":-1`),
     (`"wins":1`, `"wins":9007199254740993`),
