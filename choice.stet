@@ -22,7 +22,7 @@ pub data Duel { champion: Int, challenger: Int }
 pub fn next_duel(ledger: Ledger) -> Duel? {
   require ledger.size() > 0
 
-  claim (result is none) == ranking.is_settled(ranking.scores(ledger))
+  claim (result is none) == ranking.is_settled(ledger, ranking.leader(ranking.scores(ledger)))
   claim if result is some(duel) { ledger.is_open(duel.champion, duel.challenger) }
 
   // The champion could still beat more others than any option is sure to.
@@ -46,7 +46,7 @@ pub fn next_duel(ledger: Ledger) -> Duel? {
   }
 
   scores = ranking.scores(ledger)
-  if ranking.is_settled(scores) { return none }
+  if ranking.is_settled(ledger, ranking.leader(scores)) { return none }
 
   duels = open_duels(ledger, scores)
   if neglected_duel(ledger, duels) is some(duel) { return duel }
@@ -57,7 +57,7 @@ pub fn next_duel(ledger: Ledger) -> Duel? {
   })
 }
 
-// Each option that's in the running, with each of its undecided opponents.
+// Each option that's in the running, with each opponent whose pair with it is open.
 fn open_duels(ledger: Ledger, scores: [Score]) -> List<Duel> {
   require scores.size == ledger.size() > 0
 
@@ -92,7 +92,7 @@ fn open_duels(ledger: Ledger, scores: [Score]) -> List<Duel> {
 }
 
 // The duel that has had the least attention, if it would be neglected even after one more question.
-// Doubts and skips can make its weight so small that a tied pair, which is never decided, would
+// Doubts and skips can make its weight so small that a tied pair, which may never close, would
 // otherwise take every question.
 fn neglected_duel(ledger: Ledger, duels: [Duel]) -> Duel? {
   proved require every duel in duels { ledger.is_pair(duel.champion, duel.challenger) }

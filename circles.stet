@@ -23,8 +23,7 @@ pub fn Wins.of(ledger: Ledger) -> Wins {
     others == range_list(0, ledger.size()).filter(b => ledger.confidently_beats(a, b))
   }
 
-  options = List.filled_by(ledger.size(), option => option)
-  prove options == range_list(0, ledger.size())
+  options = ledger.options()
   Wins {
     beaten: options.map(option => options.filter(other => ledger.confidently_beats(option, other))),
   }

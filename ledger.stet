@@ -32,6 +32,13 @@ pub fn Ledger.new(option_count: Size, confidence: Confidence, margin: Margin) ->
 // The number of options.
 pub fn Ledger.size(self) -> Size { @rows.size }
 
+// The options' numbers, in order.
+pub fn Ledger.options(self) -> List<Int> {
+  claim result == range_list(0, @size())
+
+  List.filled_by(@size(), option => option)
+}
+
 pub fn Ledger.is_pair(self, a: Int, b: Int) -> Bool {
   0 <= a < @size() and 0 <= b < @size() and a != b
 }
@@ -70,15 +77,29 @@ pub fn Ledger.beats(self, option: Int, other: Int) -> Bool {
 }
 
 pub fn Ledger.confidently_beats(self, option: Int, other: Int) -> Bool {
-  claim if result { @beats(option, other) }
+  claim result == (@is_pair(option, other) and @low(option, other) > 0.5)
 
-  @is_pair(option, other) and @low(option, other) > 0.5
+  // Asking who's ahead first spares half of the bounds.
+  @beats(option, other) and @low(option, other) > 0.5
+}
+
+// Whether `option` is sure to be no worse than `other` by as much as the margin.
+pub fn Ledger.clears_bar(self, option: Int, other: Int) -> Bool {
+  @is_pair(option, other) and @low(option, other) > 0.5 - @margin
 }
 
 // Whether these are two options of which neither confidently beats the other.
-pub fn Ledger.is_open(self, a: Int, b: Int) -> Bool {
+fn Ledger.is_undecided(self, a: Int, b: Int) -> Bool {
   @is_pair(a, b) and not @confidently_beats(a, b) and not @confidently_beats(b, a)
 }
+
+// Whether a pair is undecided, and too close for that to matter.
+pub fn Ledger.is_level(self, a: Int, b: Int) -> Bool {
+  @clears_bar(a, b) and @clears_bar(b, a) and @is_undecided(a, b)
+}
+
+// Whether a pair is neither decided nor level, and so may still be asked about.
+pub fn Ledger.is_open(self, a: Int, b: Int) -> Bool { @is_undecided(a, b) and not @is_level(a, b) }
 
 pub fn Ledger.record(edit self, first: Int, second: Int, answer: Answer) {
   require @is_pair(first, second)

@@ -137,10 +137,7 @@ pub fn Study.next_pair(edit self) -> Pair? {
   claim @has_same_answers(old self)
 
   claim if result is some(pair) {
-    @is_pair(pair.first, pair.second)
-      and not (old self).confidently_beats(pair.first, pair.second)
-      and not (old self).confidently_beats(pair.second, pair.first)
-      and (old self).goes_first(pair.first, pair.second)
+    (old self).is_open(pair.first, pair.second) and (old self).goes_first(pair.first, pair.second)
   }
 
   // No pair takes all the questions while another that could still matter goes without.
@@ -280,8 +277,8 @@ pub fn Study.circles(self) -> List<Circle> {
   claim if every option in @options { @is_confidently_beaten(option) } { result.size > 0 }
   claim if not @is_confidently_beaten(best) { result.size == 0 }
 
-  // A study that settles with no outright winner shows why.
-  claim if @is_settled() and not @is_outright(best) {
+  // A study that settles with no option to call good enough shows why, unless a level pair is why.
+  claim if @is_settled() and not @is_good_enough(best) and not @has_level_pair() {
     result.size > 0 and result[0].options[0] == best
   }
 
@@ -304,23 +301,23 @@ pub fn Study.circles(self) -> List<Circle> {
   wins.blocking_circles(leader).map(circle => @named(circle))
 }
 
-// Whether there are enough answers: no option can beat more others than the recommended one, which
-// is either the outright winner or caught in a circle. A study whose best option ties with any
-// other may never settle.
+// Whether there are enough answers: the recommended option is good enough, or it's confidently
+// beaten and the open pairs can't put another ahead of it. With a margin of 0, a study whose best
+// option ties with any other may never settle.
 pub fn Study.is_settled(self) -> Bool {
   claim never panics
   claim terminates
   spec best = @recommendation()
   spec cant_be_overtaken = every other in @options {
-    other == best or @possible_win_count(other) <= @confident_win_count(best)
+    other == best or @best_case_win_count(other) <= @worst_case_win_count(best)
   }
 
-  claim result == (cant_be_overtaken and (@is_outright(best) or @is_confidently_beaten(best)))
+  claim result == (@is_good_enough(best) or (@is_confidently_beaten(best) and cant_be_overtaken))
 
   proof counts_agree(self)
-  proof extremes_of_counts(self, best)
-  prove best == @options[ranking.leader(ranking.scores(@ledger))]
-  ranking.is_settled(ranking.scores(@ledger))
+  leader = ranking.leader(ranking.scores(@ledger))
+  prove best == @options[leader]
+  ranking.is_settled(@ledger, leader)
 }
 
 fn Study.named(self, circle: [Int]) -> Circle {
@@ -387,6 +384,33 @@ pub spec fn Study.confidently_beats(self, option: Str, other: Str) -> Bool {
   @bounds(option, other) returns range and range.low > 0.5
 }
 
+// Whether the lower bound is above the bar, which is 0.5 minus the margin.
+pub spec fn Study.clears_bar(self, option: Str, other: Str) -> Bool {
+  @bounds(option, other) returns range and range.low > 0.5 - @margin()
+}
+
+pub spec fn Study.is_undecided(self, a: Str, b: Str) -> Bool {
+  @is_pair(a, b) and not @confidently_beats(a, b) and not @confidently_beats(b, a)
+}
+
+pub spec fn Study.is_level(self, a: Str, b: Str) -> Bool {
+  @is_undecided(a, b) and @clears_bar(a, b) and @clears_bar(b, a)
+}
+
+pub spec fn Study.is_open(self, a: Str, b: Str) -> Bool {
+  @is_undecided(a, b) and not @is_level(a, b)
+}
+
+pub spec fn Study.has_level_pair(self) -> Bool {
+  any a in @options {
+    any b in @options { @is_level(a, b) }
+  }
+}
+
+pub spec fn Study.is_good_enough(self, option: Str) -> Bool {
+  every other in @options { other == option or @clears_bar(option, other) }
+}
+
 // Whether `option` will come first, the next time that it's shown with `other`.
 pub spec fn Study.goes_first(self, option: Str, other: Str) -> Bool {
   @numbers(option, other) returns (a, b) and @ledger.goes_first(a, b)
@@ -405,12 +429,19 @@ pub spec fn Study.possible_win_count(self, option: Str) -> Int {
   @options.count(other => other != option and not @confidently_beats(other, option))
 }
 
-// Whether the pair is undecided, and `option` could yet beat more others than any option is sure
-// to.
+// How many others `option` would beat if it lost all of its open pairs.
+pub spec fn Study.worst_case_win_count(self, option: Str) -> Int {
+  @options.count(other => @beats(option, other) and not @is_open(option, other))
+}
+
+// How many it would beat if it won them all.
+pub spec fn Study.best_case_win_count(self, option: Str) -> Int {
+  @options.count(other => @beats(option, other) or @is_open(option, other))
+}
+
+// Whether the pair is open, and `option` could yet beat more others than any option is sure to.
 pub spec fn Study.could_matter(self, option: Str, other: Str) -> Bool {
-  @is_pair(option, other)
-    and not @confidently_beats(option, other)
-    and not @confidently_beats(other, option)
+  @is_open(option, other)
     and every rival in @options { @possible_win_count(option) > @confident_win_count(rival) }
 }
 

@@ -30,8 +30,9 @@ fn score_of(ledger: Ledger, option: Int) -> Score {
     invariant identical(score.strength, strength_among(ledger, option, other))
     invariant 0 <= score.confident_wins <= score.wins <= score.possible_wins
     invariant score.possible_wins <= other - Int(option < other)
-    invariant (score.possible_wins > score.confident_wins)
-      == any done in 0..other { ledger.is_open(option, done) }
+    invariant if any done in 0..other { ledger.is_open(option, done) } {
+      score.possible_wins > score.confident_wins
+    }
 
     if other == option { continue }
     if ledger.beats(option, other) { score.wins += 1 }
@@ -83,27 +84,34 @@ pub fn most_confident_wins(scores: [Score]) -> Int {
   most
 }
 
-// Whether no other option can overtake the leader, and it's known whether the leader wins outright.
-pub fn is_settled(scores: [Score]) -> Bool {
-  require not scores.is_empty()
+// Whether the leader is good enough, or is confidently beaten and can't be overtaken.
+pub fn is_settled(ledger: Ledger, best: Int) -> Bool {
+  require 0 <= best < ledger.size()
 
-  spec lead = scores[leader(scores)]
-  spec cant_be_overtaken = every option, score in scores {
-    option == leader(scores) or score.possible_wins <= lead.confident_wins
+  spec is_beaten = any other in 0..ledger.size() { ledger.confidently_beats(other, best) }
+  spec cant_be_overtaken = every other in 0..ledger.size() {
+    other == best or best_case_win_count(ledger, other) <= worst_case_win_count(ledger, best)
   }
 
+  claim result == (is_good_enough(ledger, best) or (is_beaten and cant_be_overtaken))
+
+  if is_good_enough(ledger, best) { return true }
+  options = ledger.options()
+  if not options.any(other => ledger.confidently_beats(other, best)) { return false }
+
+  // Only the open pairs can still turn out either way.
+  floor = options.count(other => ledger.beats(best, other) and not ledger.is_open(best, other))
+  options.all(rival => {
+    rival == best
+      or options.count(other => ledger.beats(rival, other) or ledger.is_open(rival, other)) <= floor
+  })
+}
+
+pub fn is_good_enough(ledger: Ledger, option: Int) -> Bool {
   claim result
-    == (cant_be_overtaken
-      and (lead.confident_wins == scores.size - 1 or lead.possible_wins < scores.size - 1))
+    == every other in 0..ledger.size() { other == option or ledger.clears_bar(option, other) }
 
-  best = leader(scores)
-  floor = scores[best].confident_wins
-  for option, score in scores {
-    if option != best and score.possible_wins > floor { return false }
-  }
-
-  other_count = scores.size - 1
-  floor == other_count or scores[best].possible_wins < other_count
+  ledger.options().all(other => other == option or ledger.clears_bar(option, other))
 }
 
 // The option that confidently beats every other, if there is one.
@@ -131,15 +139,15 @@ fn is_outright(ledger: Ledger, option: Int) -> Bool {
   true
 }
 
-// An option can only hope for more wins than it's sure of if one of its pairs is still open.
+// An option can hope for more wins than it's sure of while one of its pairs is still open.
 pub spec fn is_score_of(ledger: Ledger, option: Int, score: Score) -> Bool {
   score.wins == win_count(ledger, option)
     and score.confident_wins == confident_win_count(ledger, option)
     and score.possible_wins == possible_win_count(ledger, option)
     and identical(score.strength, strength_among(ledger, option, ledger.size()))
     and 0 <= score.confident_wins <= score.wins <= score.possible_wins < ledger.size()
-    and (score.possible_wins > score.confident_wins)
-      == any other in 0..ledger.size() { ledger.is_open(option, other) }
+    and (score.possible_wins > score.confident_wins
+      or every other in 0..ledger.size() { not ledger.is_open(option, other) })
 }
 
 pub spec fn win_count(ledger: Ledger, option: Int) -> Int {
@@ -154,6 +162,19 @@ pub spec fn possible_win_count(ledger: Ledger, option: Int) -> Int {
   range_list(0, ledger.size()).count(other => {
     other != option and not ledger.confidently_beats(other, option)
   })
+}
+
+// How many others an option would beat if it lost all of its open pairs.
+pub spec fn worst_case_win_count(ledger: Ledger, option: Int) -> Int {
+  range_list(0, ledger.size()).count(other => {
+    ledger.beats(option, other) and not ledger.is_open(option, other)
+  })
+}
+
+// How many it would beat if it won them all.
+pub spec fn best_case_win_count(ledger: Ledger, option: Int) -> Int {
+  range_list(0, ledger.size())
+    .count(other => { ledger.beats(option, other) or ledger.is_open(option, other) })
 }
 
 // The sum of an option's estimated chances against the first `count` options.

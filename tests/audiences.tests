@@ -114,7 +114,7 @@ fn is_ever_wrong(
 
 test "at most 5% of the studies of six options ever have a wrong bound" {
   set_time_limit(120s)
-  (are_equal, chance_of_ties) = each((true, 0.0), (false, 0.1))
+  (are_equal, chance_of_ties) = each((true, 0.0), (false, 0.1), (false, 0.9))
   var rng = random.new(1), wrong_studies = 0
   for _ in 0..200 {
     var study = new_study(6, edit rng)
@@ -211,6 +211,33 @@ test "an outright winner is found, whatever came first and whatever is said of t
   })
 
   expect study.outright_winner() == "0"
+}
+
+test "with a margin, a study ends, whatever each pair's answers are" (
+  seed: u32,
+  habits: [[Answer; 3]; 6],
+) {
+  set_time_limit(120s)
+  var rng = random.new(seed), study = new_study(4, edit rng)
+  study.set_margin(0.3)
+
+  // No pair can need 200 answers at this margin. A skip in a pair's habits stands for a coin toss.
+  _ = run(edit study, 6 * 200, (a, b) => {
+    match habits[max(a, b) * (max(a, b) - 1) / 2 + min(a, b)][rng.below(3)] {
+      :first => if a < b { :first } else { :second }
+      :second => if a < b { :second } else { :first }
+      :tie => :tie
+      :skip => choose(edit rng, 0.5)
+    }
+  })
+
+  expect study.is_settled()
+}
+
+test "an option that's always skipped keeps a study from ending, whatever the margin" {
+  var rng = random.new(1), study = new_study(3, edit rng)
+  study.set_margin(each(0.1, 0.49))
+  expect run(edit study, 1000, (a, b) => if max(a, b) == 2 { :skip } else { :tie }) == 1000
 }
 
 test "the best option is found despite ties, skips and a liking for the first side" {

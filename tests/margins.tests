@@ -1,5 +1,5 @@
 import json
-import pairwise { Study }
+import pairwise { Answer, Pair, Study }
 
 test "a margin is 0 by default, and can be given at the start or later" {
   margin = each(0.0, -0.0, 5e-324, 0.1, 0.49999999999999994)
@@ -19,4 +19,109 @@ test "any other margin is refused, and changes nothing" {
   var study = Study.new(["a", "b"], margin: 0.1)
   expect study.set_margin(margin) fails :invalid_margin
   expect study.margin() == 0.1
+}
+
+// A study of options with one-letter names, at a margin of 0.1.
+fn study_of(letters: Str) -> Study {
+  Study.new(letters.char_list().map(letter => "{letter}"), margin: 0.1)
+}
+
+// Adds answers about two options, such as "ab".
+fn add(edit study: Study, names: Str, answer: Answer, count: Int) {
+  for _ in 0..count {
+    study.report(Pair { first: names[..1], second: names[1..] }, answer)
+  }
+}
+
+fn score(edit study: Study, names: Str, wins: Int, losses: Int) {
+  add(edit study, names, :first, wins)
+  add(edit study, names, :second, losses)
+}
+
+// The two options of the next question in alphabetical order, such as "ab".
+fn ask(edit study: Study) -> Text {
+  pair = study.next_pair() else return "none"
+  [pair.first, pair.second].sorted().join("")
+}
+
+test "a study stops when its best option is good enough, and goes on if the margin is taken away" {
+  var study = study_of("ab")
+  score(edit study, "ab", 6, 0)
+  expect not study.is_settled()
+
+  score(edit study, "ab", 1, 0)
+  expect study.is_settled() and ask(edit study) == "none" and study.outright_winner() is none
+
+  study.set_margin(0.0)
+  expect not study.is_settled() and ask(edit study) == "ab"
+
+  score(edit study, "ab", 3, 0)
+  study.set_margin(each(0.0, 0.1))
+  expect study.is_settled() and study.outright_winner() == "a"
+}
+
+test "a study whose best two options always tie settles within 215 questions" {
+  var study = study_of("abcde")
+  for _ in 0..215 {
+    pair = study.next_pair() else break
+    is_tie = pair.first < "c" and pair.second < "c"
+    study.report(
+      pair,
+      if is_tie { :tie } else if pair.first < pair.second { :first } else { :second },
+    )
+  }
+
+  expect study.is_settled() and study.recommendation() is "a" | "b"
+}
+
+test "a level pair isn't asked about, until reports or a smaller margin reopen it" {
+  var study = study_of("abcde")
+  add(edit study, "ab", :tie, 80)
+  expect not List.filled_by(2000, _ => ask(edit study)).has("ab")
+
+  if each(false, true) { score(edit study, "ab", 10, 0) } else { study.set_margin(0.05) }
+  expect List.filled_by(2000, _ => ask(edit study)).has("ab")
+}
+
+test "the recommended option's open pair is asked about, though it can't gain a win by it" {
+  // a leads on its confident win. b is sure of as many wins as a can hope for, through level pairs.
+  var study = study_of("abcd")
+  for names in ["bc", "bd", "cd"] { add(edit study, names, :tie, 80) }
+  for names in ["bc", "bd", "ad"] { score(edit study, names, 1, 0) }
+  add(edit study, "ab", :tie, 80)
+  score(edit study, "ac", 20, 0)
+  expect study.recommendation() == "a" and not study.is_settled() and ask(edit study) == "ad"
+}
+
+// c leads a by a hair, which would close a circle if it were confident.
+fn nearly_a_circle() -> Study {
+  var study = study_of("abc")
+  score(edit study, "ab", 20, 0)
+  score(edit study, "bc", 20, 0)
+  score(edit study, "ca", 501, 499)
+  study
+}
+
+test "an option can be good enough though it's behind in a level pair" {
+  var study = nearly_a_circle()
+  expect study.is_settled() and study.recommendation() == "a" and study.circles() == []
+
+  study.set_margin(0.05)
+  expect not study.is_settled() and ask(edit study) == "ac"
+}
+
+// a beats the most others, but b beats a, and is even with the rest.
+fn beaten_leader() -> Study {
+  var study = study_of("abcd")
+  for names in ["ba", "ac", "ad", "cd"] { score(edit study, names, 20, 0) }
+  for names in ["bc", "bd"] { score(edit study, names, 500, 500) }
+  study
+}
+
+test "level pairs can settle a study that has no winner and no circle" {
+  var study = beaten_leader()
+  expect study.is_settled() and study.recommendation() == "a" and study.circles() == []
+
+  study.set_margin(0.0)
+  expect not study.is_settled()
 }

@@ -1,27 +1,33 @@
 // Compares a study's conclusions with a slow model, which only reads its tallies and bounds.
 
-import pairwise { Answer, Pair, Study }
+import pairwise { Pair, Study }
 
 const names: List<Text> = ["a", "b", "c", "d", "e", "f"]
 
-// How a pair stands, for the earlier option. A rout is confident, and an edge isn't.
-type Result = rout | routed | edge | edged | even
+// How a pair stands, for the earlier option. A rout is confident, and an edge isn't. The close
+// results are within a margin of 0.2, and of those only the last two are confident.
+table Result  | wins: Int | losses: Int | ties: Int {
+  rout        | 20        | 0           | 0
+  routed      | 0         | 20          | 0
+  edge        | 2         | 0           | 0
+  edged       | 0         | 2           | 0
+  even        | 0         | 0           | 1
+  close       | 0         | 0           | 40
+  close_edge  | 1         | 0           | 40
+  close_edged | 0         | 1           | 40
+  close_win   | 20        | 0           | 100
+  close_loss  | 0         | 20          | 100
+}
 
 // Takes a result for each pair, in the order ab, ac, bc, ad, and so on.
 fn study_with(option_count: Size, results: [Result]) -> Study {
   var study = Study.new(names[..option_count]), at = 0
   for later in 0..option_count {
     for earlier in 0..later {
-      (answer, count) = match results[at] {
-        :rout => (Answer.first, 20)
-        :routed => (Answer.second, 20)
-        :edge => (Answer.first, 2)
-        :edged => (Answer.second, 2)
-        :even => (Answer.tie, 1)
-      }
-
       pair = Pair { first: names[earlier], second: names[later] }
-      for _ in 0..count { study.report(pair, answer) }
+      for _ in 0..results[at].wins { study.report(pair, :first) }
+      for _ in 0..results[at].losses { study.report(pair, :second) }
+      for _ in 0..results[at].ties { study.report(pair, :tie) }
       at += 1
     }
   }
@@ -34,6 +40,52 @@ fn beats(study: Study, a: Str, b: Str) -> Bool {
 }
 
 fn surely_beats(study: Study, a: Str, b: Str) -> Bool { a != b and study.bounds(a, b).low > 0.5 }
+
+fn is_above_bar(study: Study, a: Str, b: Str) -> Bool {
+  study.bounds(a, b).low > 0.5 - study.margin()
+}
+
+fn is_undecided(study: Study, a: Str, b: Str) -> Bool {
+  a != b and not surely_beats(study, a, b) and not surely_beats(study, b, a)
+}
+
+fn is_level(study: Study, a: Str, b: Str) -> Bool {
+  is_undecided(study, a, b) and is_above_bar(study, a, b) and is_above_bar(study, b, a)
+}
+
+fn is_open(study: Study, a: Str, b: Str) -> Bool {
+  is_undecided(study, a, b) and not is_level(study, a, b)
+}
+
+fn is_good_enough(study: Study, a: Str) -> Bool {
+  study.options.all(b => a == b or is_above_bar(study, a, b))
+}
+
+// Tries every way that the open pairs could be won, to see if one puts another option ahead.
+fn can_be_overtaken(study: Study, best: Str) -> Bool {
+  var wins = List.filled(study.options.size, 0), open = List<(Int, Int)>()
+  for a, first in study.options {
+    for b, second in study.options {
+      if is_open(study, first, second) {
+        if a < b { open.push((a, b)) }
+      } else if beats(study, first, second) {
+        wins[a] += 1
+      }
+    }
+  }
+
+  best_at = study.options.find(best) else panic("the recommendation is an option")
+  for outcome in 0..1 << open.size {
+    var totals = copy wins
+    for at, (a, b) in open {
+      totals[if (outcome >> at) % 2 == 0 { a } else { b }] += 1
+    }
+
+    if totals.any(total => total > totals[best_at]) { return true }
+  }
+
+  false
+}
 
 // The fewest confident wins, one or more, that lead from one option to another.
 fn distance(study: Study, from: Str, to: Str) -> Int? {
@@ -81,6 +133,12 @@ fn check_circles(study: Study) {
 fn check_settled(study: Study) {
   options = study.options
   best = study.recommendation()
+  is_beaten = options.any(a => surely_beats(study, a, best))
+  expect study.is_settled()
+    == (is_good_enough(study, best) or (is_beaten and not can_be_overtaken(study, best)))
+
+  // With no margin, that comes to the same as the stricter rule that follows.
+  if study.margin() > 0.0 { return }
   sure_wins = options.count(b => surely_beats(study, best, b))
   is_safe = options.all(a => {
     a == best or options.count(b => a != b and not surely_beats(study, b, a)) <= sure_wins
@@ -94,15 +152,26 @@ fn check_settled(study: Study) {
 fn check_next_pair(take study: Study) {
   expect study.is_settled() == (study.next_pair() is none)
   pair = study.next_pair() else return
-  expect not surely_beats(study, pair.first, pair.second)
-  expect not surely_beats(study, pair.second, pair.first)
+  expect is_open(study, pair.first, pair.second)
 }
 
-fn check(study: Study) {
-  check_winners(study)
+fn check(take study: Study) {
   check_circles(study)
-  check_settled(study)
-  check_next_pair(study)
+  for margin in [0.0, 0.2] {
+    study.set_margin(margin)
+    check_winners(study)
+    check_settled(study)
+    check_next_pair(study)
+  }
+}
+
+test "the close results are what they're said to be" {
+  result = each(Result.all)
+  var study = study_with(each(3, 6), [result; 15])
+  study.set_margin(0.2)
+  expect is_level(study, "a", "b") == (result is :close | :close_edge | :close_edged)
+  expect is_open(study, "a", "b") == (result is :edge | :edged | :even)
+  expect study.options.all(a => is_good_enough(study, a)) == result.name.starts_with("close")
 }
 
 test "every study of three options agrees with the model" {
@@ -116,11 +185,18 @@ test "every study of four options with routs and ties agrees with the model" {
   }
 }
 
+test "every study of four options with routs and level pairs agrees with the model" {
+  kinds = [Result.rout, :routed, each(Result.close, Result.close_edged)]
+  for code in 0..3.pow(6) {
+    check(study_with(4, List.filled_by(6, at => kinds[code / 3.pow(at) % 3])))
+  }
+}
+
 test "studies of six options agree with the model" (results: [Result; 15]) {
   check(study_with(6, results))
 }
 
-fn expect_same_conclusions(study: Study, other: Study) {
+fn expect_same_findings(study: Study, other: Study) {
   for a in study.options {
     for b in study.options {
       if a != b { expect study.bounds(a, b) == other.bounds(a, b) }
@@ -130,11 +206,11 @@ fn expect_same_conclusions(study: Study, other: Study) {
   expect study.recommendation() == other.recommendation()
   expect study.outright_winner() == other.outright_winner()
   expect study.circles() == other.circles()
-  expect study.is_settled() == other.is_settled()
 }
 
 test "skips and unanswered questions change no bound or conclusion" {
-  before = study_with(3, [each(Result.all), each(Result.all), each(Result.all)])
+  set_time_limit(120s)
+  var before = study_with(3, [each(Result.all), each(Result.all), each(Result.all)])
   var after = copy before
   skipped = each(Pair { first: "a", second: "b" }, Pair { first: "c", second: "b" })
   for _ in 0..100 {
@@ -142,5 +218,19 @@ test "skips and unanswered questions change no bound or conclusion" {
     _ = after.next_pair()
   }
 
-  expect_same_conclusions(after, before)
+  expect_same_findings(after, before)
+  for margin in [0.0, 0.2] {
+    before.set_margin(margin)
+    after.set_margin(margin)
+    expect after.is_settled() == before.is_settled()
+  }
+}
+
+test "changing the margin changes nothing else" (results: [Result; 10], asked: u8) {
+  var before = study_with(5, results)
+  for _ in 0..asked % 16 { _ = before.next_pair() }
+  var after = copy before
+  after.set_margin(each(0.05, 0.2, 0.49))
+  expect_same_findings(after, before)
+  expect after.stand_in().pairs == before.stand_in().pairs
 }
