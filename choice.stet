@@ -9,7 +9,7 @@ import ./ranking { Score }
 // anything from 6 to 12 did about as well.
 const cost_of_a_loss = 7.0
 
-// A pair begins to count against an option when its upper bound falls this close to 0.5.
+// A pair begins to count against an option when its upper bound falls this close to the bar.
 const narrow_hope = 0.25
 
 // A duel is neglected once the average one has had this many times its attention. In simulations, 8
@@ -132,14 +132,15 @@ fn promise(ledger: Ledger, option: Int) -> F64 {
 }
 
 // How far the answers go toward showing that `option` doesn't beat `other`, from 0 to 1. It may be
-// losing, or the bounds may be closing in on a tie, which isn't a win either.
+// losing, or the bounds may be closing in on a tie, which isn't a win either. A tie counts for less
+// the wider the margin is, since the option could still be good enough.
 fn doubt(ledger: Ledger, option: Int, other: Int) -> F64 {
   require ledger.is_pair(option, other)
 
   if ledger.confidently_beats(option, other) { return 0.0 }
   against = ledger.tally(other, option)
   losing = F64(against.lead()) / luck(against, ledger.evidence)
-  tying = 1.0 - (ledger.bounds(option, other).high - 0.5) / narrow_hope
+  tying = 1.0 - (ledger.bounds(option, other).high - ledger.bar()) / narrow_hope
   max(losing, tying).clamp(0.0, 1.0)
 }
 

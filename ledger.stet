@@ -83,9 +83,12 @@ pub fn Ledger.confidently_beats(self, option: Int, other: Int) -> Bool {
   @beats(option, other) and @low(option, other) > 0.5
 }
 
+// What a lower bound has to be above, for an option to be as good as another.
+pub fn Ledger.bar(self) -> F64 { 0.5 - @margin }
+
 // Whether `option` is sure to be no worse than `other` by as much as the margin.
 pub fn Ledger.clears_bar(self, option: Int, other: Int) -> Bool {
-  @is_pair(option, other) and @low(option, other) > 0.5 - @margin
+  @is_pair(option, other) and @low(option, other) > @bar()
 }
 
 // Whether these are two options of which neither confidently beats the other.

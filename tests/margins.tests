@@ -83,6 +83,19 @@ test "a level pair isn't asked about, until reports or a smaller margin reopen i
   expect List.filled_by(2000, _ => ask(edit study)).has("ab")
 }
 
+test "with a wide margin, a tie doesn't count against an option" {
+  // Only a has tied, only d has lost, and a's pair with d has been asked less than b's.
+  (margin, expected) = each((0.0, "bd"), (0.2, "ad"))
+  var study = study_of("abcd")
+  study.set_margin(margin)
+  for names in ["bc", "cd"] { score(edit study, names, 20, 0) }
+  add(edit study, "ac", :tie, 80)
+  add(edit study, "ab", :tie, 4)
+  add(edit study, "bd", :tie, 1)
+  for names in ["ad", "bd"] { score(edit study, names, 1, 1) }
+  expect ask(edit study) == expected
+}
+
 test "the recommended option's open pair is asked about, though it can't gain a win by it" {
   // a leads on its confident win. b is sure of as many wins as a can hope for, through level pairs.
   var study = study_of("abcd")
