@@ -36,6 +36,12 @@ Circle is Shown {
   fn text(self) -> Text { (@options + @options.first_items(1)).join(" > ") }
 }
 
+// The recommended option, and what can be said for it.
+pub data Verdict { option: Text, outcome: Outcome }
+
+// `no_clear_winner` holds the options that confidently beat the recommended one.
+pub type Outcome = outright_winner | good_enough | no_clear_winner(List<Text>) | unfinished
+
 pub type Problem = too_few_options | repeated_option(Text) | unknown_option(Text) | invalid_margin
 
 Problem is Shown {
@@ -318,6 +324,40 @@ pub fn Study.is_settled(self) -> Bool {
   leader = ranking.leader(ranking.scores(@ledger))
   prove best == @options[leader]
   ranking.is_settled(@ledger, leader)
+}
+
+// The recommended option, with the first outcome that applies. It's unfinished exactly when the
+// study isn't settled.
+pub fn Study.verdict(self) -> Verdict {
+  claim never panics
+  claim terminates
+  spec best = @recommendation()
+
+  claim result.option == best
+  claim (result.outcome is :unfinished) == not @is_settled()
+  claim (result.outcome is :outright_winner) == @is_outright(best)
+  claim (result.outcome is :good_enough) == (@is_good_enough(best) and not @is_outright(best))
+  claim if result.outcome is :no_clear_winner(beaters) {
+    beaters.size > 0 and beaters == @options.filter(other => @confidently_beats(other, best))
+  }
+
+  leader = ranking.leader(ranking.scores(@ledger))
+  outcome: Outcome = if ranking.is_outright(@ledger, leader) {
+    :outright_winner
+  } else if ranking.is_good_enough(@ledger, leader) {
+    :good_enough
+  } else if ranking.is_settled(@ledger, leader) {
+    :no_clear_winner(@names_where(other => @ledger.confidently_beats(other, leader)))
+  } else {
+    :unfinished
+  }
+
+  Verdict { option: @options[leader], outcome }
+}
+
+// The names of the options whose numbers pass a test, in the study's order.
+fn Study.names_where(self, passes: pure fn(Int) -> Bool) -> List<Text> {
+  @ledger.options().filter(passes).map(option => @options[option])
 }
 
 fn Study.named(self, circle: [Int]) -> Circle {

@@ -129,7 +129,7 @@ pub fn outright_winner(ledger: Ledger) -> Int? {
   none
 }
 
-fn is_outright(ledger: Ledger, option: Int) -> Bool {
+pub fn is_outright(ledger: Ledger, option: Int) -> Bool {
   require 0 <= option < ledger.size()
 
   for other in 0..ledger.size() {

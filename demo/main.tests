@@ -1,6 +1,6 @@
 import system { FakeLog, FakeStdout }
 
-test "one listener has an outright winner, and the other a circle" {
+test "one listener has an outright winner, another a circle, and a third a tie" {
   var stdout = FakeStdout.new()
   code = with Console = edit stdout, Log = FakeLog.new() { main() }
   expect code == 0
@@ -8,10 +8,13 @@ test "one listener has an outright winner, and the other a circle" {
   expect conclusions == [
     "A listener with a favorite: settled after 80 questions",
     "  Recommended: warm",
-    "  Outright winner: warm",
+    "  Verdict: the outright winner",
     "A listener who goes in circles: settled after 143 questions",
     "  Recommended: bassy",
-    "  Outright winner: none",
+    "  Verdict: no clear winner, beaten by bright",
     "  Circle: bassy > warm > bright > bassy",
+    "A listener with two favorites: settled after 105 questions",
+    "  Recommended: warm",
+    "  Verdict: good enough",
   ]
 }

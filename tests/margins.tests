@@ -1,5 +1,5 @@
 import json
-import pairwise { Answer, Pair, Study }
+import pairwise { Answer, Outcome, Pair, Study, Verdict }
 
 test "a margin is 0 by default, and can be given at the start or later" {
   margin = each(0.0, -0.0, 5e-324, 0.1, 0.49999999999999994)
@@ -44,20 +44,25 @@ fn ask(edit study: Study) -> Text {
   [pair.first, pair.second].sorted().join("")
 }
 
+fn verdict(option: Str, take outcome: Outcome) -> Verdict { Verdict { option, outcome } }
+
 test "a study stops when its best option is good enough, and goes on if the margin is taken away" {
   var study = study_of("ab")
   score(edit study, "ab", 6, 0)
-  expect not study.is_settled()
+  expect not study.is_settled() and study.verdict() == verdict("a", :unfinished)
 
   score(edit study, "ab", 1, 0)
   expect study.is_settled() and ask(edit study) == "none" and study.outright_winner() is none
+  expect study.verdict() == verdict("a", :good_enough)
 
   study.set_margin(0.0)
   expect not study.is_settled() and ask(edit study) == "ab"
+  expect study.verdict() == verdict("a", :unfinished)
 
   score(edit study, "ab", 3, 0)
   study.set_margin(each(0.0, 0.1))
   expect study.is_settled() and study.outright_winner() == "a"
+  expect study.verdict() == verdict("a", :outright_winner)
 }
 
 test "a study whose best two options always tie settles within 215 questions" {
@@ -72,6 +77,7 @@ test "a study whose best two options always tie settles within 215 questions" {
   }
 
   expect study.is_settled() and study.recommendation() is "a" | "b"
+  expect study.verdict().outcome == :good_enough
 }
 
 test "a level pair isn't asked about, until reports or a smaller margin reopen it" {
@@ -117,10 +123,12 @@ fn nearly_a_circle() -> Study {
 
 test "an option can be good enough though it's behind in a level pair" {
   var study = nearly_a_circle()
-  expect study.is_settled() and study.recommendation() == "a" and study.circles() == []
+  expect study.is_settled() and study.circles() == []
+  expect study.verdict() == verdict("a", :good_enough)
 
   study.set_margin(0.05)
   expect not study.is_settled() and ask(edit study) == "ac"
+  expect study.verdict() == verdict("a", :unfinished)
 }
 
 // a beats the most others, but b beats a, and is even with the rest.
@@ -133,8 +141,28 @@ fn beaten_leader() -> Study {
 
 test "level pairs can settle a study that has no winner and no circle" {
   var study = beaten_leader()
-  expect study.is_settled() and study.recommendation() == "a" and study.circles() == []
+  expect study.is_settled() and study.circles() == []
+  expect study.verdict() == verdict("a", :no_clear_winner(["b"]))
 
   study.set_margin(0.0)
-  expect not study.is_settled()
+  expect not study.is_settled() and study.verdict() == verdict("a", :unfinished)
+}
+
+test "an option that's narrowly beaten can be good enough, and its circle is still shown" {
+  var study = study_of("abc")
+  score(edit study, "ab", 5300, 4700)
+  score(edit study, "bc", 30, 0)
+  score(edit study, "ca", 20, 0)
+  (margin, outcome) = each((0.1, Outcome.good_enough), (0.0, Outcome.no_clear_winner(["a"])))
+  study.set_margin(margin)
+  expect study.verdict() == verdict("b", outcome)
+  expect study.circles().map(circle => "{circle}") == ["b > c > a > b"]
+}
+
+test "no clear winner names every option that confidently beats the recommended one" {
+  // Each option beats the next two, so all five are equal.
+  var study = study_of("abcde")
+  for names in "ab ac bc bd cd ce de da ea eb".words() { score(edit study, names, 20, 0) }
+  score(edit study, "ab", 20, 0)
+  expect study.verdict() == verdict("a", :no_clear_winner(["d", "e"]))
 }

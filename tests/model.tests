@@ -1,6 +1,6 @@
 // Compares a study's conclusions with a slow model, which only reads its tallies and bounds.
 
-import pairwise { Pair, Study }
+import pairwise { Outcome, Pair, Study, Verdict }
 
 const names: List<Text> = ["a", "b", "c", "d", "e", "f"]
 
@@ -149,6 +149,21 @@ fn check_settled(study: Study) {
   expect study.is_settled() == (is_safe and is_explained)
 }
 
+fn check_verdict(study: Study) {
+  best = study.recommendation()
+  outcome: Outcome = if study.outright_winner() is not none {
+    :outright_winner
+  } else if is_good_enough(study, best) {
+    :good_enough
+  } else if study.is_settled() {
+    :no_clear_winner(study.options.filter(a => surely_beats(study, a, best)))
+  } else {
+    :unfinished
+  }
+
+  expect study.verdict() == Verdict { option: best, outcome }
+}
+
 fn check_next_pair(take study: Study) {
   expect study.is_settled() == (study.next_pair() is none)
   pair = study.next_pair() else return
@@ -161,6 +176,7 @@ fn check(take study: Study) {
     study.set_margin(margin)
     check_winners(study)
     check_settled(study)
+    check_verdict(study)
     check_next_pair(study)
   }
 }
@@ -222,7 +238,7 @@ test "skips and unanswered questions change no bound or conclusion" {
   for margin in [0.0, 0.2] {
     before.set_margin(margin)
     after.set_margin(margin)
-    expect after.is_settled() == before.is_settled()
+    expect after.is_settled() == before.is_settled() and after.verdict() == before.verdict()
   }
 }
 
