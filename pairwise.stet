@@ -42,6 +42,19 @@ pub data Verdict { option: Text, outcome: Outcome }
 // `no_clear_winner` holds the options that confidently beat the recommended one.
 pub type Outcome = outright_winner | good_enough | no_clear_winner(List<Text>) | unfinished
 
+// One option's row in the standings. Each list is in the order of the study's options.
+pub data Standing {
+  option: Text,
+  // How many others it has more wins than losses against.
+  win_count: Int,
+  is_good_enough: Bool,
+  confidently_beats: List<Text>,
+  confidently_beaten_by: List<Text>,
+  level_with: List<Text>,
+  // 0.5 minus its lowest lower bound, or 0 if that's negative: the most that choosing it gives up.
+  shortfall: F64,
+}
+
 pub type Problem = too_few_options | repeated_option(Text) | unknown_option(Text) | invalid_margin
 
 Problem is Shown {
@@ -355,6 +368,40 @@ pub fn Study.verdict(self) -> Verdict {
   Verdict { option: @options[leader], outcome }
 }
 
+// A row for every option, best first by the rule that picks the recommendation.
+pub fn Study.standings(self) -> List<Standing> {
+  claim never panics
+  claim terminates
+  claim result.size == @options.size and result[0].option == @recommendation()
+  claim every option in @options {
+    any row in result { row.option == option }
+  }
+
+  claim every row in result { @is_standing(row) }
+  claim every j in 0..result.size {
+    every i in 0..j { @goes_before(result[i].option, result[j].option) }
+  }
+
+  scores = ranking.scores(@ledger)
+  ranking.best_first(scores).map(option => @standing(option, scores[option].wins))
+}
+
+fn Study.standing(self, option: Int, win_count: Int) -> Standing {
+  proved require 0 <= option < @options.size and win_count == ranking.win_count(@ledger, option)
+
+  claim result.option == @options[option] and @is_standing(result)
+
+  Standing {
+    option: @options[option],
+    win_count,
+    is_good_enough: ranking.is_good_enough(@ledger, option),
+    confidently_beats: @names_where(other => @ledger.confidently_beats(option, other)),
+    confidently_beaten_by: @names_where(other => @ledger.confidently_beats(other, option)),
+    level_with: @names_where(other => @ledger.is_level(option, other)),
+    shortfall: ranking.shortfall(@ledger, option),
+  }
+}
+
 // The names of the options whose numbers pass a test, in the study's order.
 fn Study.names_where(self, passes: pure fn(Int) -> Bool) -> List<Text> {
   @ledger.options().filter(passes).map(option => @options[option])
@@ -499,6 +546,40 @@ pub spec fn Study.times_asked(self, option: Str, other: Str) -> Int {
 pub spec fn Study.strength(self, option: Str) -> F64 {
   at = @options.find(option) else return 0.0
   ranking.strength_among(@ledger, at, @options.size)
+}
+
+// Whether `a` would be recommended ahead of `b`.
+pub spec fn Study.goes_before(self, a: Str, b: Str) -> Bool {
+  if @win_count(a) != @win_count(b) { return @win_count(a) > @win_count(b) }
+  if @confident_win_count(a) != @confident_win_count(b) {
+    return @confident_win_count(a) > @confident_win_count(b)
+  }
+
+  @numbers(a, b) returns (first, second)
+    and not (@strength(b) > @strength(a))
+    and (@strength(b) != @strength(a) or first < second)
+}
+
+// Whether all that a row says of its option is true.
+pub spec fn Study.is_standing(self, row: Standing) -> Bool {
+  @options.has(row.option)
+    and row.win_count == @win_count(row.option)
+    and row.is_good_enough == @is_good_enough(row.option)
+    and row.confidently_beats == @options.filter(other => @confidently_beats(row.option, other))
+    and row.confidently_beaten_by == @options.filter(other => @confidently_beats(other, row.option))
+    and row.level_with == @options.filter(other => @is_level(row.option, other))
+    and @is_shortfall(row.option, row.shortfall)
+}
+
+// Whether this is the most by which one of an option's lower bounds is under 0.5, or 0 if none is.
+pub spec fn Study.is_shortfall(self, option: Str, amount: F64) -> Bool {
+  amount >= 0.0
+    and (every other in @options {
+      not (@bounds(option, other) returns range and 0.5 - range.low > amount)
+    })
+    and (amount == 0.0 or any other in @options {
+      @bounds(option, other) returns range and 0.5 - range.low == amount
+    })
 }
 
 pub spec fn Study.is_confidently_beaten(self, option: Str) -> Bool {

@@ -275,12 +275,12 @@ test "a confident win doesn't count against an option, however narrow it is" {
 }
 
 // A pair is either open after a few ties, or decided for one side among any number of ties.
-type Standing = open(u8) | first_wins(u8) | second_wins(u8)
+type Position = open(u8) | first_wins(u8) | second_wins(u8)
 
-test "a decided pair's margin makes no difference to the questions" (standings: [Standing; 6]) {
+test "a decided pair's margin makes no difference to the questions" (positions: [Position; 6]) {
   var routs = study_with("abcd", ""), narrow = copy routs
   for at, names in ["ab", "ac", "ad", "bc", "bd", "cd"] {
-    (answer, count, ties) = match standings[at] {
+    (answer, count, ties) = match positions[at] {
       :open(ties) => (Answer.tie, ties % 8, 0)
       :first_wins(ties) => (Answer.first, 200, 5 * Int(ties))
       :second_wins(ties) => (Answer.second, 200, 5 * Int(ties))

@@ -69,6 +69,25 @@ pub fn leader(scores: [Score]) -> Int {
   best
 }
 
+// Every option, best first: the leader, then the leader of the rest, and so on.
+pub fn best_first(scores: [Score]) -> List<Int> {
+  require not scores.is_empty()
+
+  claim result.size == scores.size and result[0] == leader(scores)
+  claim every option in result { 0 <= option < scores.size }
+  claim every option in 0..scores.size { result.has(option) }
+  claim every j in 0..result.size {
+    every i in 0..j { goes_before(scores, result[i], result[j]) }
+  }
+
+  var order = List<Int>(), left = List.filled_by(scores.size, option => option)
+  while not left.is_empty() {
+    order.push(left.remove(leader(left.map(option => scores[option]))))
+  }
+
+  order
+}
+
 fn Score.outranks(self, other: Score) -> Bool {
   (@wins, @confident_wins, @strength) > (other.wins, other.confident_wins, other.strength)
 }
@@ -114,6 +133,20 @@ pub fn is_good_enough(ledger: Ledger, option: Int) -> Bool {
   ledger.options().all(other => other == option or ledger.clears_bar(option, other))
 }
 
+// How far an option's lowest lower bound is below 0.5, or 0 if it isn't.
+pub fn shortfall(ledger: Ledger, option: Int) -> F64 {
+  require 0 <= option < ledger.size()
+
+  var most = 0.0
+  for other in 0..ledger.size() {
+    if other == option { continue }
+    gap = 0.5 - ledger.low(option, other)
+    if gap > most { most = gap }
+  }
+
+  most
+}
+
 // The option that confidently beats every other, if there is one.
 pub fn outright_winner(ledger: Ledger) -> Int? {
   claim if result is some(winner) {
@@ -148,6 +181,17 @@ pub spec fn is_score_of(ledger: Ledger, option: Int, score: Score) -> Bool {
     and 0 <= score.confident_wins <= score.wins <= score.possible_wins < ledger.size()
     and (score.possible_wins > score.confident_wins
       or every other in 0..ledger.size() { not ledger.is_open(option, other) })
+}
+
+// Whether `a` would be recommended ahead of `b`.
+pub spec fn goes_before(scores: [Score], a: Int, b: Int) -> Bool {
+  0 <= a < scores.size
+    and 0 <= b < scores.size
+    and a != b
+    and (scores[b].wins, scores[b].confident_wins) <= (scores[a].wins, scores[a].confident_wins)
+    and ((scores[b].wins, scores[b].confident_wins) != (scores[a].wins, scores[a].confident_wins)
+      or (not (scores[b].strength > scores[a].strength)
+        and (scores[b].strength != scores[a].strength or a < b)))
 }
 
 pub spec fn win_count(ledger: Ledger, option: Int) -> Int {

@@ -31,4 +31,19 @@ fn main() {
 
   for _ in 0..10 { rout(edit study, 0, option_count - 1) }
   check(study.outright_winner() == "0" and study.next_pair() is none, "0 to win outright")
+  check(study.verdict().outcome == :outright_winner, "a verdict that says so")
+
+  rows = study.standings()
+  check(rows.size == option_count and rows[0].option == "0", "standings that 0 leads")
+  check(rows[0].confidently_beats == study.options[1..], "0 to beat every other")
+
+  // Now 0 falls just behind 1, in a pair that's too close to matter.
+  for _ in 0..51 { study.report(Pair { first: "1", second: "0" }, :first) }
+  for _ in 0..1000 { study.report(Pair { first: "1", second: "0" }, :tie) }
+  check(study.next_pair() is not none, "a question, with no margin")
+  study.set_margin(0.1)
+  check(
+    study.verdict().outcome == :good_enough and study.next_pair() is none,
+    "0 to be good enough",
+  )
 }

@@ -54,6 +54,7 @@ test "a study stops when its best option is good enough, and goes on if the marg
   score(edit study, "ab", 1, 0)
   expect study.is_settled() and ask(edit study) == "none" and study.outright_winner() is none
   expect study.verdict() == verdict("a", :good_enough)
+  expect study.standings()[0].shortfall.to_fixed(3) == "0.087"
 
   study.set_margin(0.0)
   expect not study.is_settled() and ask(edit study) == "ab"
@@ -63,6 +64,7 @@ test "a study stops when its best option is good enough, and goes on if the marg
   study.set_margin(each(0.0, 0.1))
   expect study.is_settled() and study.outright_winner() == "a"
   expect study.verdict() == verdict("a", :outright_winner)
+  expect study.standings()[0].shortfall == 0.0
 }
 
 test "a study whose best two options always tie settles within 215 questions" {
@@ -78,6 +80,26 @@ test "a study whose best two options always tie settles within 215 questions" {
 
   expect study.is_settled() and study.recommendation() is "a" | "b"
   expect study.verdict().outcome == :good_enough
+}
+
+test "ties make a pair level where luck wouldn't, and skips never do" {
+  (letters, answer, count, is_level) = each(
+    ("abcde", Answer.tie, 80, true),
+    ("abcde", Answer.skip, 80, false),
+    ("abcdefghijklmnopqrst", Answer.tie, 30, false),
+  )
+
+  var study = study_of(letters)
+  add(edit study, "ab", answer, count)
+  expect study.standings()[0].level_with == if is_level { ["b"] } else { [] }
+}
+
+test "ties don't hold back a clear preference, at any margin" {
+  var study = study_of("abcde")
+  study.set_margin(each(0.0, 0.1, 0.49))
+  score(edit study, "ab", 25, 0)
+  add(edit study, "ab", :tie, 60)
+  expect study.standings()[0].confidently_beats == ["b"] and study.standings()[0].level_with == []
 }
 
 test "a level pair isn't asked about, until reports or a smaller margin reopen it" {
@@ -131,6 +153,24 @@ test "an option can be good enough though it's behind in a level pair" {
   expect study.verdict() == verdict("a", :unfinished)
 }
 
+test "the standings of three options that each beat one other" {
+  rows = nearly_a_circle().standings()
+  expect rows.map(row => row.option) == ["a", "b", "c"]
+  expect rows.map(row => row.win_count) == [1, 1, 1]
+  expect rows.map(row => row.is_good_enough) == [true, false, false]
+  expect rows.map(row => row.confidently_beats) == [["b"], ["c"], []]
+  expect rows.map(row => row.confidently_beaten_by) == [[], ["a"], ["b"]]
+  expect rows.map(row => row.level_with) == [["c"], [], ["a"]]
+  expect rows[0].shortfall.to_fixed(3) == "0.061"
+}
+
+test "a restored study has the same margin, verdict and standings" {
+  study = nearly_a_circle()
+  restored = json.decode<Study>(json.encode(study))
+  expect restored.margin() == 0.1 and restored.verdict() == study.verdict()
+  expect restored.standings() == study.standings()
+}
+
 // a beats the most others, but b beats a, and is even with the rest.
 fn beaten_leader() -> Study {
   var study = study_of("abcd")
@@ -146,6 +186,13 @@ test "level pairs can settle a study that has no winner and no circle" {
 
   study.set_margin(0.0)
   expect not study.is_settled() and study.verdict() == verdict("a", :unfinished)
+}
+
+test "an option that's good enough needn't lead the standings" {
+  rows = beaten_leader().standings()
+  expect rows.map(row => row.option) == ["a", "b", "c", "d"]
+  expect rows.map(row => row.is_good_enough) == [false, true, false, false]
+  expect rows[1].level_with == ["c", "d"]
 }
 
 test "an option that's narrowly beaten can be good enough, and its circle is still shown" {

@@ -1,6 +1,6 @@
 // Compares a study's conclusions with a slow model, which only reads its tallies and bounds.
 
-import pairwise { Outcome, Pair, Study, Verdict }
+import pairwise { Outcome, Pair, Standing, Study, Verdict }
 
 const names: List<Text> = ["a", "b", "c", "d", "e", "f"]
 
@@ -164,6 +164,38 @@ fn check_verdict(study: Study) {
   expect study.verdict() == Verdict { option: best, outcome }
 }
 
+fn row_for(study: Study, a: Str) -> Standing {
+  others = study.options.filter(b => b != a)
+  lowest = others.map(b => study.bounds(a, b).low).min() else panic("there's another option")
+  Standing {
+    option: a,
+    win_count: others.count(b => beats(study, a, b)),
+    is_good_enough: is_good_enough(study, a),
+    confidently_beats: others.filter(b => surely_beats(study, a, b)),
+    confidently_beaten_by: others.filter(b => surely_beats(study, b, a)),
+    level_with: others.filter(b => is_level(study, a, b)),
+    shortfall: max(0.5 - lowest, 0.0),
+  }
+}
+
+fn strength(study: Study, a: Str) -> F64 {
+  var total = 0.0
+  for b in study.options {
+    if a != b { total += study.tally(a, b).estimate() }
+  }
+
+  total
+}
+
+fn check_standings(study: Study) {
+  rows = study.options.map(a => row_for(study, a))
+  expect study.standings() == rows.sorted_by(row => {
+    (-row.win_count, -row.confidently_beats.size, -strength(study, row.option))
+  })
+
+  expect study.standings()[0].option == study.recommendation()
+}
+
 fn check_next_pair(take study: Study) {
   expect study.is_settled() == (study.next_pair() is none)
   pair = study.next_pair() else return
@@ -177,6 +209,7 @@ fn check(take study: Study) {
     check_winners(study)
     check_settled(study)
     check_verdict(study)
+    check_standings(study)
     check_next_pair(study)
   }
 }
@@ -239,6 +272,7 @@ test "skips and unanswered questions change no bound or conclusion" {
     before.set_margin(margin)
     after.set_margin(margin)
     expect after.is_settled() == before.is_settled() and after.verdict() == before.verdict()
+    expect after.standings() == before.standings()
   }
 }
 
