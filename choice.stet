@@ -49,6 +49,8 @@ pub fn next_duel(ledger: Ledger) -> Duel? {
   if ranking.is_settled(ledger, ranking.leader(scores)) { return none }
 
   duels = open_duels(ledger, scores)
+  proof ranking.unsettled_has_open_pair(ledger)
+  prove duels.size > 0
   if neglected_duel(ledger, duels) is some(duel) { return duel }
 
   promises = List.filled_by(ledger.size(), option => promise(ledger, option))

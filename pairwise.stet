@@ -336,6 +336,13 @@ pub fn Study.is_settled(self) -> Bool {
   proof counts_agree(self)
   leader = ranking.leader(ranking.scores(@ledger))
   prove best == @options[leader]
+  proof option_agrees(self, leader)
+  prove cant_be_overtaken == every other in 0..@options.size {
+    other == leader
+      or ranking.best_case_win_count(@ledger, other)
+        <= ranking.worst_case_win_count(@ledger, leader)
+  }
+
   ranking.is_settled(@ledger, leader)
 }
 
@@ -355,12 +362,18 @@ pub fn Study.verdict(self) -> Verdict {
   }
 
   leader = ranking.leader(ranking.scores(@ledger))
+  prove best == @options[leader]
+  prove @is_settled() == ranking.is_settled(@ledger, leader)
+  prove if @is_outright(best) { @is_good_enough(best) }
+  proof option_agrees(self, leader)
+  proof lists_agree(self, leader)
   outcome: Outcome = if ranking.is_outright(@ledger, leader) {
     :outright_winner
   } else if ranking.is_good_enough(@ledger, leader) {
     :good_enough
   } else if ranking.is_settled(@ledger, leader) {
-    :no_clear_winner(@names_where(other => @ledger.confidently_beats(other, leader)))
+    beaters = @ledger.options().filter(other => @ledger.confidently_beats(other, leader))
+    :no_clear_winner(@names_of(beaters))
   } else {
     :unfinished
   }
@@ -382,6 +395,12 @@ pub fn Study.standings(self) -> List<Standing> {
     every i in 0..j { @goes_before(result[i].option, result[j].option) }
   }
 
+  // Their order depends on nothing but the scores.
+  claim every at, option in ranking.best_first(ranking.scores(@ledger)) {
+    result[at].option == @options[option]
+  }
+
+  proof orders_agree(self)
   scores = ranking.scores(@ledger)
   ranking.best_first(scores).map(option => @standing(option, scores[option].wins))
 }
@@ -391,20 +410,26 @@ fn Study.standing(self, option: Int, win_count: Int) -> Standing {
 
   claim result.option == @options[option] and @is_standing(result)
 
+  proof counts_agree(self)
+  proof option_agrees(self, option)
+  proof lists_agree(self, option)
+  proof shortfall_agrees(self, option)
+  all = @ledger.options()
   Standing {
     option: @options[option],
     win_count,
     is_good_enough: ranking.is_good_enough(@ledger, option),
-    confidently_beats: @names_where(other => @ledger.confidently_beats(option, other)),
-    confidently_beaten_by: @names_where(other => @ledger.confidently_beats(other, option)),
-    level_with: @names_where(other => @ledger.is_level(option, other)),
+    confidently_beats: @names_of(all.filter(other => @ledger.confidently_beats(option, other))),
+    confidently_beaten_by: @names_of(all.filter(other => @ledger.confidently_beats(other, option))),
+    level_with: @names_of(all.filter(other => @ledger.is_level(option, other))),
     shortfall: ranking.shortfall(@ledger, option),
   }
 }
 
-// The names of the options whose numbers pass a test, in the study's order.
-fn Study.names_where(self, passes: pure fn(Int) -> Bool) -> List<Text> {
-  @ledger.options().filter(passes).map(option => @options[option])
+fn Study.names_of(self, numbers: [Int]) -> List<Text> {
+  proved require every option in numbers { 0 <= option < @options.size }
+
+  numbers.map(option => @options[option])
 }
 
 fn Study.named(self, circle: [Int]) -> Circle {
@@ -414,7 +439,7 @@ fn Study.named(self, circle: [Int]) -> Circle {
     @is_real(result) and result.options[0] == @options[circle[0]]
   }
 
-  Circle { options: circle.map(option => @options[option]) }
+  Circle { options: @names_of(circle) }
 }
 
 // The ledger's numbers for two different options.

@@ -1,7 +1,8 @@
 // Laws that compare several calls. This file is only here for its proofs.
 
 import ./pairwise {
-  Answer, Confidence, Pair, Study, counts_are_ordered, extremes_of_counts, same_answers_agree,
+  Answer, Confidence, Pair, Study, counts_are_ordered, counts_without_level_pairs,
+  extremes_of_counts, same_answers_agree, same_lists, same_margin_agrees, same_rows,
 }
 import ./proofs/counting { count_at_most }
 
@@ -36,29 +37,72 @@ pub proof fn outright_winner_is_recommended(study: Study, winner: Str) {
   counts_are_ordered(study, best)
 }
 
-// Stopping at a settled study loses nothing. However the undecided pairs would have turned out, no
-// option would beat more others than the recommended one, so long as the confident results stand.
+// With a margin of 0, nothing is too close to matter. A study is settled only by an outright
+// winner, or by a circle through an option that nobody can overtake.
+pub proof fn zero_margin_is_strict(study: Study) {
+  require study.margin() == 0.0
+
+  spec best = study.recommendation()
+  spec cant_be_overtaken = every other in study.options {
+    other == best or study.possible_win_count(other) <= study.confident_win_count(best)
+  }
+
+  claim not study.has_level_pair()
+  claim every option in study.options { study.is_good_enough(option) == study.is_outright(option) }
+  claim study.is_settled()
+    == (cant_be_overtaken and (study.is_outright(best) or study.is_confidently_beaten(best)))
+  claim if study.is_settled() and not study.is_outright(best) {
+    study.circles().size > 0 and study.circles()[0].options[0] == best
+  }
+
+  counts_without_level_pairs(study)
+  extremes_of_counts(study, best)
+  prove every other in study.options {
+    other == best
+      or not study.is_outright(best)
+      or study.possible_win_count(other) < study.options.size
+  } by {
+    counts_are_ordered(study, other)
+  }
+}
+
+// Stopping at a settled study loses nothing, unless the margin says that the loss doesn't matter.
+// However the open pairs would have turned out, no option would beat more others than the
+// recommended one, so long as the other pairs stand.
 pub proof fn settled_is_never_overtaken(study: Study, later: Study, other: Str) {
-  require study.is_settled(), later.options == study.options, study.options.has(other)
+  spec best = study.recommendation()
+
+  require study.is_settled(), study.is_outright(best) or not study.is_good_enough(best)
+  require later.options == study.options, study.options.has(other)
   require every a in study.options {
     every b in study.options {
-      if study.confidently_beats(a, b) { later.beats(a, b) }
+      (not study.confidently_beats(a, b) or later.beats(a, b))
+        and (not study.is_level(a, b) or later.beats(a, b) == study.beats(a, b))
     }
   }
 
-  claim later.win_count(other) <= later.win_count(study.recommendation())
+  claim later.win_count(other) <= later.win_count(best)
 
-  best = study.recommendation()
-  count_at_most(study.options, b => study.confidently_beats(best, b), b => later.beats(best, b))
-  count_at_most(
-    study.options,
-    b => later.beats(other, b),
-    b => b != other and not study.confidently_beats(b, other),
-  )
+  if study.is_outright(best) {
+    extremes_of_counts(study, best)
+    counts_are_ordered(later, other)
+    count_at_most(study.options, b => study.confidently_beats(best, b), b => later.beats(best, b))
+  } else {
+    count_at_most(
+      study.options,
+      b => study.beats(best, b) and not study.is_open(best, b),
+      b => later.beats(best, b),
+    )
+    count_at_most(
+      study.options,
+      b => later.beats(other, b),
+      b => study.beats(other, b) or study.is_open(other, b),
+    )
+  }
 }
 
-// Skips and showings aren't evidence. `report` and `next_pair` claim that they leave the answers
-// the same, and this says that every bound and conclusion then stays the same too.
+// Skips, showings and the margin aren't evidence. `report`, `next_pair` and `set_margin` claim that
+// they leave the answers the same, and this says what then stays the same too.
 pub proof fn only_answers_count(before: Study, after: Study) {
   require after.has_same_answers(before)
 
@@ -69,11 +113,24 @@ pub proof fn only_answers_count(before: Study, after: Study) {
   claim after.recommendation() == before.recommendation()
   claim after.outright_winner() == before.outright_winner()
   claim after.circles() == before.circles()
-  claim after.is_settled() == before.is_settled()
 
   same_answers_agree(after, before)
   if before.outright_winner() is some(winner) { outright_winner_is_recommended(before, winner) }
   if after.outright_winner() is some(winner) { outright_winner_is_recommended(after, winner) }
+}
+
+// The other conclusions depend on the margin too, and on nothing else.
+pub proof fn only_answers_and_margin_count(before: Study, after: Study) {
+  require after.has_same_answers(before), identical(after.margin(), before.margin())
+
+  claim after.is_settled() == before.is_settled()
+  claim after.verdict() == before.verdict()
+  claim after.standings() == before.standings()
+
+  only_answers_count(before, after)
+  same_margin_agrees(after, before)
+  same_lists(after, before, before.recommendation())
+  same_rows(after, before)
 }
 
 // A restored study has the same options, confidence, margin, results and order of showing. This is
@@ -94,7 +151,7 @@ pub proof fn restoring_loses_nothing(study: Study, restored: Study) {
 }
 
 // It also has the same bounds, and so the same conclusions. `Study.new` and restoring both give a
-// study that's held to its confidence, and `next_pair` and `report` keep it so.
+// study that's held to its confidence, and every other call keeps it so.
 pub proof fn restoring_changes_no_conclusion(
   study: Study,
   confidence: Confidence,
@@ -113,8 +170,11 @@ pub proof fn restoring_changes_no_conclusion(
   claim restored.outright_winner() == study.outright_winner()
   claim restored.circles() == study.circles()
   claim restored.is_settled() == study.is_settled()
+  claim restored.verdict() == study.verdict()
+  claim restored.standings() == study.standings()
 
   only_answers_count(study, restored)
+  only_answers_and_margin_count(study, restored)
 }
 
 // A study can be restored unless it has a count above 2^53.
@@ -128,10 +188,10 @@ pub proof fn saved_study_is_accepted(study: Study) {
   claim Study.from_stand_in(form) is not none
 }
 
-pub type Step = ask | report(Pair, Answer)
+pub type Step = ask | report(Pair, Answer) | set_margin(F64)
 
-// Shows a pair, and takes the steps until the same two options come up again. Whatever was asked or
-// reported in between, they come the other way round.
+// Shows a pair, and takes the steps until the same two options come up again. Whatever was asked,
+// reported or set in between, they come the other way round.
 pub fn order_alternates(edit study: Study, steps: [Step]) -> Bool {
   claim result
 
@@ -141,6 +201,7 @@ pub fn order_alternates(edit study: Study, steps: [Step]) -> Bool {
 
     match step {
       :report(pair, answer) => study.report(pair, answer) catch _ { continue }
+      :set_margin(margin) => study.set_margin(margin) catch _ { continue }
       :ask => if study.next_pair() is some(pair) {
         if pair == shown { return false }
         if pair == Pair { first: shown.second, second: shown.first } { return true }

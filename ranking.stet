@@ -1,7 +1,10 @@
 // Ranks the options by how many others they beat, which is their Copeland score. Unlike a rating,
 // that still means something when preferences run in circles.
 
+part proofs/ranking
+
 import ./ledger { Ledger }
+import ./proofs/counting
 
 // How one option stands against all the others.
 pub data Score {
@@ -82,7 +85,34 @@ pub fn best_first(scores: [Score]) -> List<Int> {
 
   var order = List<Int>(), left = List.filled_by(scores.size, option => option)
   while not left.is_empty() {
-    order.push(left.remove(leader(left.map(option => scores[option]))))
+    decreases left.size
+    invariant order.size + left.size == scores.size
+    invariant every option in order { 0 <= option < scores.size }
+    invariant every option in left { 0 <= option < scores.size }
+    invariant every j in 0..left.size {
+      every i in 0..j { left[i] < left[j] }
+    }
+
+    invariant every option in 0..scores.size { order.has(option) or left.has(option) }
+    invariant if order.size == 0 {
+      left == range_list(0, scores.size)
+    } else {
+      order[0] == leader(scores)
+    }
+
+    invariant every earlier in order {
+      every later in left { goes_before(scores, earlier, later) }
+    }
+
+    invariant every j in 0..order.size {
+      every i in 0..j { goes_before(scores, order[i], order[j]) }
+    }
+
+    rest = left.map(option => scores[option])
+    prove order.size > 0 or identical(rest[..], scores)
+    at = leader(rest)
+    prove every i, option in left { i == at or goes_before(scores, left[at], option) }
+    order.push(left.remove(at))
   }
 
   order
@@ -118,12 +148,25 @@ pub fn is_settled(ledger: Ledger, best: Int) -> Bool {
   options = ledger.options()
   if not options.any(other => ledger.confidently_beats(other, best)) { return false }
 
-  // Only the open pairs can still turn out either way.
-  floor = options.count(other => ledger.beats(best, other) and not ledger.is_open(best, other))
-  options.all(rival => {
-    rival == best
-      or options.count(other => ledger.beats(rival, other) or ledger.is_open(rival, other)) <= floor
-  })
+  floor = worst_case_wins(ledger, best)
+  for rival in 0..ledger.size() {
+    if rival != best and best_case_wins(ledger, rival) > floor { return false }
+  }
+
+  true
+}
+
+// Only the open pairs can still turn out either way. The others count as they stand.
+fn worst_case_wins(ledger: Ledger, option: Int) -> Int {
+  claim result == worst_case_win_count(ledger, option)
+
+  ledger.options().count(other => ledger.beats(option, other) and not ledger.is_open(option, other))
+}
+
+fn best_case_wins(ledger: Ledger, option: Int) -> Int {
+  claim result == best_case_win_count(ledger, option)
+
+  ledger.options().count(other => ledger.beats(option, other) or ledger.is_open(option, other))
 }
 
 pub fn is_good_enough(ledger: Ledger, option: Int) -> Bool {
@@ -136,6 +179,15 @@ pub fn is_good_enough(ledger: Ledger, option: Int) -> Bool {
 // How far an option's lowest lower bound is below 0.5, or 0 if it isn't.
 pub fn shortfall(ledger: Ledger, option: Int) -> F64 {
   require 0 <= option < ledger.size()
+
+  claim result >= 0.0
+  claim every other in 0..ledger.size() {
+    other == option or not (0.5 - ledger.low(option, other) > result)
+  }
+
+  claim result == 0.0 or any other in 0..ledger.size() {
+    other != option and 0.5 - ledger.low(option, other) == result
+  }
 
   var most = 0.0
   for other in 0..ledger.size() {
