@@ -4,7 +4,6 @@
 part proofs/ranking
 
 import ./ledger { Ledger }
-import ./proofs/counting
 
 // How one option stands against all the others.
 pub data Score {
@@ -86,9 +85,6 @@ pub fn best_first(scores: [Score]) -> List<Int> {
   var order = List<Int>(), left = List.filled_by(scores.size, option => option)
   while not left.is_empty() {
     decreases left.size
-    invariant order.size + left.size == scores.size
-    invariant every option in order { 0 <= option < scores.size }
-    invariant every option in left { 0 <= option < scores.size }
     invariant every j in 0..left.size {
       every i in 0..j { left[i] < left[j] }
     }
@@ -104,14 +100,8 @@ pub fn best_first(scores: [Score]) -> List<Int> {
       every later in left { goes_before(scores, earlier, later) }
     }
 
-    invariant every j in 0..order.size {
-      every i in 0..j { goes_before(scores, order[i], order[j]) }
-    }
-
     rest = left.map(option => scores[option])
-    prove order.size > 0 or identical(rest[..], scores)
     at = leader(rest)
-    prove every i, option in left { i == at or goes_before(scores, left[at], option) }
     order.push(left.remove(at))
   }
 

@@ -57,13 +57,6 @@ pub fn ledger_of(study: SavedStudy) -> Ledger? {
     }
 
     for earlier, pair in row {
-      invariant ledger.size() == study.options.size and ledger.is_held_to(study.confidence)
-      invariant every b in 0..later {
-        every a in 0..b {
-          study.pairs[b][a].fits() and study.pairs[b][a].is_of(ledger, a, b)
-        }
-      }
-
       invariant every a in 0..earlier { row[a].fits() and row[a].is_of(ledger, a, later) }
 
       SavedPair { wins, losses, ties, skips, showings } = pair

@@ -107,17 +107,5 @@ pub proof fn same_wins(x: Ledger, y: Ledger) {
 
   claim identical(Wins.of(x), Wins.of(y))
 
-  prove every a in 0..x.size() { Wins.of(x).beaten[a] == Wins.of(y).beaten[a] } by {
-    same_beaten(x, y, a, x.size())
-  }
-}
-
-proof fn same_beaten(x: Ledger, y: Ledger, a: Int, count: Int) {
-  require every b in 0..count { x.confidently_beats(a, b) == y.confidently_beats(a, b) }
-  require 0 <= a < x.size(), 0 <= count <= x.size()
-
-  claim range_list(0, count).filter(b => x.confidently_beats(a, b))
-    == range_list(0, count).filter(b => y.confidently_beats(a, b))
-
-  if count > 0 { same_beaten(x, y, a, count - 1) }
+  prove every a in 0..x.size() { Wins.of(x).beaten[a] == Wins.of(y).beaten[a] }
 }

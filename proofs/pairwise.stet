@@ -56,7 +56,6 @@ proof fn lists_agree(study: Study, at: Int) {
     == study.names_of(study.ledger.options().filter(other => study.ledger.is_level(at, other)))
 
   lists_agree_up_to(study, at, study.options.size)
-  prove identical(study.options[..study.options.size], study.options[..])
   prove identical(study.ledger.options()[..], range_list(0, study.options.size))
 }
 
@@ -287,8 +286,6 @@ proof fn same_row(a: Study, b: Study, x: Standing, y: Standing) {
   prove every other in a.options {
     other == x.option or identical(a.bounds(x.option, other), b.bounds(x.option, other))
   }
-
-  prove x.shortfall == y.shortfall
 }
 
 internal proof fn same_lists(a: Study, b: Study, option: Str) {

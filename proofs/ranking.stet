@@ -44,18 +44,4 @@ proof fn best_case_is_possible(ledger: Ledger, option: Int) {
   claim best_case_win_count(ledger, option) <= possible_win_count(ledger, option)
   claim best_case_win_count(ledger, option) == win_count(ledger, option)
     or any other in 0..ledger.size() { ledger.is_open(option, other) }
-
-  options = range_list(0, ledger.size())
-  counting.count_at_most(
-    options,
-    b => ledger.beats(option, b) or ledger.is_open(option, b),
-    b => b != option and not ledger.confidently_beats(b, option),
-  )
-  if every other in 0..ledger.size() { not ledger.is_open(option, other) } {
-    count_same(
-      options,
-      b => ledger.beats(option, b) or ledger.is_open(option, b),
-      b => ledger.beats(option, b),
-    )
-  }
 }
