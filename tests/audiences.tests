@@ -234,6 +234,43 @@ test "with a margin, a study ends, whatever each pair's answers are" (
   expect study.is_settled()
 }
 
+test "an option that's right on the bar is seldom called good enough" {
+  // Option 1 is preferred 30% of the time, counting a tie as half.
+  (win, tie) = each((0.3, 0.0), (0.15, 0.3), (0.0, 0.6))
+  var rng = random.new(1), wrong_studies = 0
+  for _ in 0..200 {
+    var study = new_study(2, edit rng)
+    study.set_margin(0.2)
+    for _ in 0..150 {
+      draw = rng.float()
+      answer: Answer = if draw < win { :first } else if draw < win + tie { :tie } else { :second }
+      study.report(Pair { first: "1", second: "0" }, answer)
+      if study.standings().any(row => row.option == "1" and row.is_good_enough) {
+        wrong_studies += 1
+        break
+      }
+    }
+  }
+
+  expect wrong_studies <= 10  // That's 5% of the studies.
+}
+
+test "studies of eight similar options end, though several people answer at once" {
+  set_time_limit(120s)
+  var rng = random.new(each(0..3)), study = new_study(8, edit rng), open = List<Pair>()
+  study.set_margin(0.2)
+  for _ in 0..5000 {
+    open.push(study.next_pair() else break)
+    if open.size < 8 { continue }
+
+    done = open.swap_remove(rng.below(open.size))
+    chance = 0.5 + 0.01 * F64(number(done.second) - number(done.first))
+    study.report(done, if rng.chance(0.3) { :tie } else { choose(edit rng, chance) })
+  }
+
+  expect study.verdict().outcome == :good_enough
+}
+
 test "an option that's always skipped keeps a study from ending, whatever the margin" {
   var rng = random.new(1), study = new_study(3, edit rng)
   study.set_margin(each(0.1, 0.49))

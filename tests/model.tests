@@ -276,6 +276,15 @@ test "skips and unanswered questions change no bound or conclusion" {
   }
 }
 
+test "a wider margin never unsettles a study" (results: [Result; 6]) {
+  var study = study_with(4, results), was_settled = false
+  for margin in [0.0, 0.05, 0.1, 0.2, 0.3, 0.49] {
+    study.set_margin(margin)
+    expect study.is_settled() or not was_settled
+    was_settled = study.is_settled()
+  }
+}
+
 test "changing the margin changes nothing else" (results: [Result; 10], asked: u8) {
   var before = study_with(5, results)
   for _ in 0..asked % 16 { _ = before.next_pair() }
