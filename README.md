@@ -1,7 +1,8 @@
 # pairwise
 A Stet package that finds the option people like best, when all they can say is which of two they
 prefer. It chooses which two to show next, recommends the option that beats the most others, and
-shows any circle of preferences that prevents an outright winner.
+shows any circle of preferences that prevents an outright winner. Give it a margin, and it stops
+once the best option is good enough.
 
 Add it to a program with `stet add PATH_TO_THIS_FOLDER local/pairwise`.
 
@@ -14,37 +15,84 @@ fn ask(pair: Pair) -> Answer {
 }
 
 fn main() {
-  var study = Study.new(["flat", "warm", "bright"])
+  var study = Study.new(["flat", "warm", "bright"], margin: 0.1)
 
-  // Always set a budget: if the best option ties with any other, a study may never settle.
+  // Always set a budget: an option that's always skipped can keep a study from ending.
   for _ in 0..200 {
     pair = study.next_pair() else break
     study.report(pair, ask(pair))
   }
 
-  Console.print("Recommended: {study.recommendation()}")
-  Console.print("Outright winner: {study.outright_winner() else "none"}")
+  verdict = study.verdict()
+  Console.print("Recommended: {verdict.option}")
+  Console.print(match verdict.outcome {
+    :outright_winner => "It's the outright winner."
+    :good_enough => "It's good enough."
+    :no_clear_winner(beaters) => "There's no clear winner: it loses to {beaters.join(", ")}."
+    :unfinished => "The budget ran out, with a shortfall of {study.standings()[0].shortfall}."
+  })
+
   for circle in study.circles() { Console.print("Circle: {circle}") }
 }
 ```
 
-That prints `Recommended: warm` and `Outright winner: warm`. demo/main.stet is a longer program, with
+That prints `Recommended: warm` and `It's good enough.`. demo/main.stet is a longer program, with
 a listener whose preferences run in a circle.
 
 | Call | What it does |
 |-|-|
-| `Study.new(options, confidence = 0.95)` | Starts a study of two or more different names. |
+| `Study.new(options, confidence = 0.95, margin = 0.0)` | Starts a study of two or more different names. |
+| `margin()`, `set_margin(margin)` | How small a difference doesn't matter. It can be changed at any time, and is saved with the study. |
 | `next_pair()` | Returns the two options to show, in order, or none once the study is settled. Call it once for each showing. Several questions can be open at once. |
 | `report(pair, answer)` | Records an answer. The pair can be one that you chose yourself, and its order is then yours to alternate. |
+| `verdict()` | The recommended `option`, and the first `outcome` that applies: `:outright_winner`, `:good_enough`, `:no_clear_winner(beaters)` or `:unfinished`. The beaters are the options that confidently beat it. |
+| `standings()` | A row for each option, best first, so the recommended one leads. It has `option`, `win_count`, `is_good_enough`, `confidently_beats`, `confidently_beaten_by`, `level_with` and `shortfall`. |
 | `recommendation()` | The option that beats the most others so far. It's a best guess at any time. |
 | `outright_winner()` | The option that confidently beats every other, if there is one. |
 | `circles()` | The circles that prevent an outright winner, such as `bright > bassy > warm > bright`. |
-| `is_settled()` | Whether no option can overtake the recommended one, which either wins outright or is caught in a circle. |
+| `is_settled()` | Whether the recommended option is good enough, or is confidently beaten and can't be overtaken. |
 | `tally(a, b)` | The wins, losses, ties and skips of a against b. |
 | `bounds(a, b)` | Bounds on the chance that a is preferred to b, with a tie counting as half. |
 
-A call fails with a `Problem` if a name is unknown or repeated, or there are too few. To keep a study
-between sessions, use `json.encode(study)` and `json.decode<Study>(text)`.
+A call fails with a `Problem` if a name is unknown or repeated, there are too few, or a margin isn't
+from 0 up to but not including 0.5. To keep a study between sessions, use `json.encode(study)` and
+`json.decode<Study>(text)`.
+
+## Choosing a margin
+Ask how often you could bear your choice losing to another option. If 60 to 40 is too close to
+matter, use 0.1. If 70 to 30 is, use 0.2. A tie counts as half for each side.
+
+- The **bar** is 0.5 minus the margin.
+- An option is **good enough** when its lower bound against every other is above the bar. It may
+  still be confidently beaten, but only by less than the margin.
+- An undecided pair is **level** when both of its lower bounds are above the bar, and is otherwise
+  **open**. Only open pairs are asked about. Reports or a smaller margin can reopen a level pair.
+- An option's **shortfall** is 0.5 minus its lowest lower bound, or 0 if that's negative. Any larger
+  margin would make it good enough. If your budget runs out, it says how much you might be giving
+  up.
+
+Halving the margin takes about four times the answers, or twice the ties. At the default confidence,
+this many close a pair:
+
+| Options | Margin | If they're all ties | If they split evenly, with no ties | At most |
+|-:|-:|-:|-:|-:|
+| 2 | 0.1 | 39 | 276 | 1,242 |
+| 5 | 0.1 | 55 | 400 | 1,733 |
+| 10 | 0.1 | 65 | 480 | 2,052 |
+| 20 | 0.1 | 74 | 556 | 2,353 |
+| 2 | 0.2 | 19 | 62 | 276 |
+| 5 | 0.2 | 27 | 94 | 397 |
+| 10 | 0.2 | 32 | 114 | 477 |
+| 20 | 0.2 | 36 | 132 | 552 |
+
+That's for each pair, and a study has to close at least the recommended option's pairs. If you're
+unsure, start with 0.2, and lower it if there's budget left: no answer is lost. A study stops as
+soon as it can, so with a margin it often calls an option good enough that would go on to win
+outright.
+
+With a margin above 0, a study whose questions are answered always ends. A skip isn't an answer, so
+an option that's always skipped can still keep a study from ending. With a margin of 0, so can a tie
+between the best option and any other.
 
 ## How it decides
 An option **beats** another if it has more wins than losses against it, and **confidently beats** it
@@ -52,18 +100,19 @@ if the lower bound is above 0.5. With the default confidence, there's at most a 
 bound in a study is ever wrong, however often you look. That assumes that answers are independent,
 that tastes don't change and, if people favor one side, that both orders are answered as often. It
 takes 10 straight wins to be confident with two options, 15 with five and 21 with twenty, and far
-more answers if a pair is close.
+more answers if a pair is close. Ties are evidence that two options are close, and do little to hold
+back a clear preference: with five options, 25 wins and 60 ties make a confident win.
 
 The **champion** is an option that could still beat the most others, and has little evidence against
-it. Its **challenger** is an undecided opponent that has a good chance against it and has seldom been
-asked about. A pair that's mostly skipped or left unanswered is put off, but no pair is dropped. A
-pair **could matter** if it's undecided, and one of its options could yet beat more others than any
-option confidently does. If one of those falls below about an eighth of their average number of
-questions, it's asked next.
+it. Its **challenger** is an opponent in an open pair that has a good chance against it and has
+seldom been asked about. A pair that's mostly skipped or left unanswered is put off, but no open
+pair is dropped. A pair **could matter** if it's open, and one of its options has more others that
+haven't confidently beaten it than any option has confident wins. If one of those falls below about
+an eighth of their average number of questions, it's asked next.
 
-Time and memory grow with the square of the number of options. Choosing a pair takes about 1 ms
-with 100 options, and 0.15 s with 1,000. Finding circles can grow with the cube: it can take half a
-second with 1,000 options.
+Time and memory grow with the square of the number of options. Choosing a pair takes about 1 ms with
+100 options, and 0.15 s with 1,000. The standings take up to 0.3 s with 1,000. Finding circles can
+grow with the cube: it can take half a second with 1,000 options.
 
 ## What's proved
 Here "confidently beats" means that the lower bound from `bounds` is above 0.5. That such a result
@@ -74,7 +123,11 @@ only tested.
 - A study starts with no results. A report adds one to the right count of the right pair, and
   changes no other. A refused report changes nothing.
 - A skip changes no wins, losses or ties, and no bound. It leaves the recommendation, the outright
-  winner, the circles and `is_settled` as they were. So does a call of `next_pair`.
+  winner, the circles, `is_settled`, the verdict and the standings as they were. So does a call of
+  `next_pair`.
+- A margin is accepted exactly when it's at least 0 and less than 0.5, and a refused one changes
+  nothing. Changing it changes no count, bound, recommendation, outright winner, circle or pair's
+  order of showing. Asking and reporting leave it as it is.
 - An option is called the outright winner exactly when it confidently beats every other. It's then
   the recommended option, the study is settled, and no circle is shown.
 - No option beats more others than the recommended one does. A draw goes to the one with more
@@ -84,27 +137,38 @@ only tested.
 - Every circle that's shown has three or more different options, each confidently beating the next
   and the last beating the first. If every option is confidently beaten, a circle is shown. If the
   recommended option isn't confidently beaten, none is.
-- A study is settled exactly when no other option could beat more than the recommended one
-  confidently does, and the recommended one wins outright or is confidently beaten. However the
-  undecided pairs turned out, no option would then beat more others. If it has no outright winner,
-  the first circle that's shown starts at the recommended option.
-- `next_pair` never returns a pair that's confidently decided, and returns none exactly when the
-  study is settled.
+- A study is settled exactly when the recommended option is good enough, or it's confidently beaten
+  and no other option could beat more others than it does, however the open pairs turned out. A
+  level pair counts as it stands. Unless the recommended option is only good enough, no option would
+  then beat more others in a later study, so long as the decided and level pairs stood.
+- With a margin of 0, no pair is level, and only an outright winner is good enough. If such a study
+  settles without one, the first circle that's shown starts at the recommended option.
+- The verdict gives the recommended option and the first outcome that applies. It's unfinished
+  exactly when the study isn't settled. With no clear winner, it names just the options that
+  confidently beat that one.
+- The standings have each option once, ordered by the rule for the recommendation, which comes
+  first. Each row's count, lists, shortfall and `is_good_enough` follow from the tallies and bounds
+  as described above.
+- `next_pair` only returns an open pair, and returns none exactly when the study is settled.
 - No pair is asked about without limit while one that could matter waits. With n options, if such a
   pair has been asked k times, the pair that `next_pair` returns has been asked fewer than
   16n²(k + 1) times. That's a loose limit, and how soon a winner is found is only tested.
 - Each time that `next_pair` returns the same two options, they're the other way round, whatever
-  was asked or reported in between.
+  was asked or reported in between, and whatever margins were set.
 - A study keeps the confidence that it was started with.
-- A restored study has the same options, confidence, counts and order of showing, and the same
-  bounds and conclusions. A saved form is refused exactly when it has too few options or a repeated
-  one, doesn't have one entry for each pair, or has a count above 2^53. These proofs stop at that
-  form, and leave out its JSON.
+- A restored study has the same options, confidence, margin, counts and order of showing, and the
+  same bounds and conclusions. A saved form is refused exactly when it has too few options or a
+  repeated one, doesn't have one entry for each pair, or has a count above 2^53. These proofs stop
+  at that form, and leave out its JSON.
 
 ## What's only tested
-- That the bounds are as reliable as stated. They're compared with the published formula. The risk
-  for a whole study is worked out exactly for a pair's first 500 wins and losses, with 2 to 1,000
-  options, and simulated in studies of six options with ties and skips.
+- That the bounds are as reliable as stated. Without ties they equal the published formula, and with
+  ties they're never wider. The inequality that lets a tie narrow them, which bounds.stet explains,
+  is checked on a grid. The risk for a whole study is worked out exactly for a pair's first 500 wins
+  and losses, with 2 to 1,000 options, and for its first 100 to 1,000 answers when 10% to 99% are
+  ties. It's simulated in studies of six options with ties and skips.
+- That enough answers close a pair at any margin above 0, and so that a study whose questions are
+  answered ends. The table above is tested too, and margins down to 0.001.
 - Which circles are shown: that they're shortest, that they include every option on a circle in the
   recommended option's way, and that circles among the losers are left out. That's checked against a
   slow model on studies of up to six options, and against the graph library on 25.
@@ -114,6 +178,7 @@ only tested.
   that are open at once are spread over the pairs, whatever was reported before.
 - That a study carries on from its JSON as it would have, with the same bounds and questions, and
   that malformed JSON is refused, and quickly if it names many options but leaves out their pairs.
+  That includes refusing a save with a bad margin, and reading one that has no margin.
 
 ## Can it panic?
 A confidence that isn't strictly between 0 and 1 is a caller's mistake, and is checked at run time

@@ -12,4 +12,4 @@ stet new . tool empty >/dev/null
 stet add "$package" local/pairwise
 awk '/^```$/ { inside = 0 } inside; /^```stet$/ { inside = 1 }' "$package/README.md" >src/main.stet
 test "$(stet run src/main.stet)" = "Recommended: warm
-Outright winner: warm"
+It's good enough."
