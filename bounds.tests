@@ -1,4 +1,3 @@
-import arrays
 import random
 
 fn for_two_options(tally: Tally) -> Bounds { Bounds.of(tally, evidence_needed(0.95, 2)) }
@@ -52,6 +51,11 @@ fn variance_of(score: F64, mean: F64) -> F64 {
   if score == 0.0 { tie_weight * mean.abs() } else { 1.0 }
 }
 
+// What a bet multiplies the purse by.
+fn payout(score: F64, mean: F64, stake: F64) -> F64 {
+  (stake * (score - mean) - stake * stake * variance_of(score, mean) / 2.0).exp()
+}
+
 // Any audience with a given mean is a blend of one that never ties and one that ties all it can. A
 // negative mean is the mirror image.
 test "no bet gains on average, however many of the answers are ties" {
@@ -59,10 +63,8 @@ test "no bet gains on average, however many of the answers are ties" {
     mean = (F64(step) / 200.0).powi(2)
     for tenths in -150..=150 {
       stake = F64(tenths) / 10.0
-      [win, tie, loss] = arrays.map([1.0, 0.0, -1.0], score => {
-        (stake * (score - mean) - stake * stake * variance_of(score, mean) / 2.0).exp()
-      })
-
+      (win, tie, loss) =
+        (payout(1.0, mean, stake), payout(0.0, mean, stake), payout(-1.0, mean, stake))
       expect (1.0 + mean) / 2.0 * win + (1.0 - mean) / 2.0 * loss <= 1.0 + 1e-15
       expect mean * win + (1.0 - mean) * tie <= 1.0 + 1e-15
     }
