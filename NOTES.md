@@ -1,7 +1,11 @@
 # Notes
 
 ## Open questions about the spec
-None.
+- Should a withdrawal narrow the other pairs' bounds, to those of a study that began with fewer
+  options? The ticket doesn't say, and its cases pass either way. They stay as they were, since
+  narrowing would break rule 11: a caller who withdraws the options that are doing badly keeps the
+  pairs that were lucky. The cost is a few answers. With two options left of five, a confident win
+  still takes 15 straight wins, where a new study of two takes 10.
 
 ## Rules that must always hold
 README.md defines the margin, the bar, a level or open pair, and an option that's good enough.
@@ -11,7 +15,7 @@ README.md defines the margin, the bar, a level or open pair, and an option that'
    so no bound or conclusion. A refused report changes nothing.
 3. An option is called the outright winner only when it confidently beats every other, and it's then
    the recommended one.
-4. `next_pair` never returns a pair in the same order twice running.
+4. `next_pair` never returns a pair in the same order twice running, even across a withdrawal.
 5. No option beats more others than the recommended one does.
 6. Every circle that's shown is real, and if every option is confidently beaten, a circle is shown.
 7. Nobody is asked about a pair that's already decided or level, and there's a question to ask until
@@ -24,12 +28,18 @@ README.md defines the margin, the bar, a level or open pair, and an option that'
 10. With a margin above 0, there's a number of answers after which a pair is never asked about, so a
     study whose questions are answered always ends.
 11. The bounds are as reliable as stated, whatever share of the answers are ties and however often
-    they're read.
+    they're read, and whichever options are withdrawn.
 12. A margin is at least 0 and less than 0.5. Any other is refused, and changes nothing. Changing it
     changes no count, bound, recommendation, outright winner, circle or pair's order of showing.
+13. A withdrawn option never again appears in a question or a result, even after saving and
+    restoring. Its name is unknown to the study, and results against it no longer count.
+14. A withdrawal changes no wins, losses, ties or skips between the other options, and keeps their
+    order, the confidence and the margin.
+15. Withdrawing an unknown name is refused as an unknown option. Otherwise, withdrawing one of the
+    last two is refused as too few options. A refused withdrawal changes nothing.
 
 ## Other rules
-- The options are fixed when a study starts. Names are compared exactly, and one may be empty.
+- No option can be added once a study starts. Names are compared exactly, and one may be empty.
 - The caller chooses how sure "confidently" is. The default is 95%, for all the pairs together and
   however often the results are read.
 - Ties are evidence, at any margin. With five options, 80 straight ties lift a lower bound above
@@ -50,9 +60,11 @@ README.md defines the margin, the bar, a level or open pair, and an option that'
   other showing of a pair goes unanswered, all its answers come from one order, and someone who
   always picks the first side makes a false outright winner in 10 answers.
 - Only `next_pair` moves a pair's order on, so after the caller shows and reports (a, b), it may
-  return (a, b). Each option starts first in about half of its pairs.
+  return (a, b). Each option starts first in about half of the pairs that the study began with.
 - A report isn't matched to a question, so one that's sent twice counts twice.
 - A pair that's decided counts the same toward the choice of questions, however narrow the win.
-- A settled study still takes reports, and they or a smaller margin can unsettle it.
+- A settled study still takes reports, and they, a smaller margin or a withdrawal can unsettle it.
 - A save that has no margin is read with a margin of 0.
+- A save doesn't hold a withdrawn option's name or results. It gains a field, "start", only once an
+  option has been withdrawn.
 - The same calls always give the same questions. Nothing is random.
