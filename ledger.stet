@@ -1,4 +1,4 @@
-// The results for every pair of options. Options are numbered from 0.
+// The results for every pair of options. The options that are left are numbered from 0.
 
 import ./bounds { Bounds, Confidence, evidence_needed, lower_bound }
 import ./tally { Answer, Tally }
@@ -8,23 +8,42 @@ pub type Margin = F64 where 0.0 <= it < 0.5, "must be at least 0 and less than 0
 
 type Entry { tally: Tally = Tally {}, showings: Size = 0 }
 
+// How many options a study began with, and where those that are left stood among them. The bounds
+// and the order of showing go by this, so that a withdrawal changes neither.
+pub data Start { option_count: Size, places: List<Size> }
+
+// The start of a study that still has all of its options.
+pub fn Start.new(option_count: Size) -> Start {
+  Start { option_count, places: List.filled_by(option_count, place => place) }
+}
+
 // Each pair is stored once, so its two sides can't disagree. For `lower < higher`, the pair is at
 // `rows[higher][lower]`, as `lower` sees it.
 pub type Ledger {
   rows: List<List<Entry>>,
+  pub readonly start: Start,
   pub readonly confidence: Confidence,
   pub readonly evidence: F64,
   pub margin: Margin,
 }
   claim every higher, row in @rows { row.size == higher }
+  claim @start.is_start_of(@rows.size)
 
 pub fn Ledger.new(option_count: Size, confidence: Confidence, margin: Margin) -> Ledger {
   claim result.size() == option_count
 
+  Ledger.from_start(Start.new(option_count), confidence, margin)
+}
+
+// A ledger with no results, for the options that are left of a start.
+pub fn Ledger.from_start(take start: Start, confidence: Confidence, margin: Margin) -> Ledger {
+  proved require start.is_start_of(start.places.size)
+
   Ledger {
-    rows: List.filled_by(option_count, higher => List.filled(higher, Entry {})),
+    rows: List.filled_by(start.places.size, higher => List.filled(higher, Entry {})),
+    evidence: evidence_needed(confidence, start.option_count),
+    start,
     confidence,
-    evidence: evidence_needed(confidence, option_count),
     margin,
   }
 }
@@ -113,11 +132,12 @@ pub fn Ledger.record(edit self, first: Int, second: Int, answer: Answer) {
 }
 
 // Whether `option` is to be shown first, the next time that it's shown with `other`. The options'
-// numbers decide who starts, so that each option starts first in about half of its pairs.
+// starting places decide who starts, so that each option starts first in about half of its pairs.
 pub fn Ledger.goes_first(self, option: Int, other: Int) -> Bool {
   require @is_pair(option, other)
 
-  is_lowers_turn = (option + other + @showings(option, other)) % 2 == 1
+  is_lowers_turn =
+    (@start.places[option] + @start.places[other] + @showings(option, other)) % 2 == 1
   is_lowers_turn == (option < other)
 }
 
@@ -130,6 +150,18 @@ pub fn Ledger.show(edit self, a: Int, b: Int) -> (Int, Int) {
   order = if @goes_first(a, b) { (a, b) } else { (b, a) }
   @entry(a, b).showings += 1
   order
+}
+
+// Drops an option and its pairs, and moves each later option down by one.
+//
+// The evidence that's needed stays as it is. The caller may have looked at the results to choose
+// what to drop, so sharing the risk among fewer pairs would hand it to those that have been lucky.
+pub fn Ledger.remove(edit self, option: Int) {
+  require 0 <= option < @size()
+
+  _ = @rows.remove(option)
+  for higher in option..@rows.size { _ = @rows[higher].remove(option) }
+  _ = @start.places.remove(option)
 }
 
 // Puts back a pair that was saved. The tally is as `lower` sees it.
@@ -145,8 +177,16 @@ fn Ledger.entry(self, a: Int, b: Int) -> edit Entry {
   @rows[max(a, b)].get(min(a, b)) else panic("each row has an entry for every lower option")
 }
 
+// Whether it has a place for each of this many options, in order, among those that it began with.
+pub spec fn Start.is_start_of(self, size: Int) -> Bool {
+  @places.size == size and size <= @option_count and every at, place in @places {
+    place < @option_count and (at == 0 or @places[at - 1] < place)
+  }
+}
+
 pub spec fn Ledger.is_held_to(self, confidence: Confidence) -> Bool {
-  identical(@confidence, confidence) and identical(@evidence, evidence_needed(confidence, @size()))
+  identical(@confidence, confidence)
+    and identical(@evidence, evidence_needed(confidence, @start.option_count))
 }
 
 // Whether two ledgers need the same evidence, and have the same wins, losses and ties.

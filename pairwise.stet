@@ -23,6 +23,7 @@ pub type Bounds = bounds.Bounds
 pub type Confidence = bounds.Confidence
 pub type Margin = ledger.Margin
 pub type SavedPair = saved.SavedPair
+pub type SavedStart = ledger.Start
 pub type SavedStudy = saved.SavedStudy
 pub type Tally = tally.Tally
 
@@ -142,6 +143,15 @@ pub fn Study.set_margin(edit self, margin: F64) fails Problem {
   }
 
   @ledger.margin = checked_margin(margin)
+}
+
+// Takes an option out of the study for good, along with its results. The study goes on among the
+// others, and each of their pairs keeps its tally, its bounds and its order of showing.
+pub fn Study.withdraw(edit self, option: Str) fails Problem {
+  at = @options.find(option) else fail :unknown_option(option)
+  if @options.size <= 2 { fail :too_few_options }
+  _ = @options.remove(at)
+  @ledger.remove(at)
 }
 
 // Chooses the two options to show next, or returns none if the study is settled. Each call counts
@@ -461,11 +471,13 @@ pub Study is StandIn {
       options: @options,
       confidence: @ledger.confidence,
       margin: @ledger.margin,
+      start: saved.start_of(@ledger),
       pairs: saved.pairs_of(@ledger),
     }
   }
 
-  rejection = "must have two or more different options, and counts of at most 2^53 for each pair"
+  rejection =
+    "must have two or more different options, a valid start, and each pair's counts, up to 2^53"
 
   fn from_stand_in(take form: SavedStudy) -> Study? {
     claim never panics

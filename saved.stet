@@ -1,8 +1,8 @@
-// The form in which a study is saved. Only the margin has a default, since older saves have none.
-// Any other field that's damaged is refused, and isn't read as 0.
+// The form in which a study is saved. Only the margin and the start have defaults, since older
+// saves have neither. Any other field that's damaged is refused, and isn't read as 0.
 
 import ./bounds { Confidence }
-import ./ledger { Ledger, Margin }
+import ./ledger { Ledger, Margin, Start }
 import ./tally { Tally }
 
 // Many JSON readers round a larger number, and this leaves a restored study room to go on counting.
@@ -13,10 +13,16 @@ pub data SavedStudy {
   options: List<Text>,
   confidence: Confidence,
   margin: Margin = 0.0,
+  // This is left out until an option is withdrawn.
+  start: Start? = none,
   pairs: List<List<SavedPair>>,
 }
 
 pub data SavedPair { wins: Size, losses: Size, ties: Size, skips: Size, showings: Size }
+
+pub fn start_of(ledger: Ledger) -> Start? {
+  if ledger.start == Start.new(ledger.size()) { none } else { ledger.start }
+}
 
 pub fn pairs_of(ledger: Ledger) -> List<List<SavedPair>> {
   claim are_pairs_of(result, ledger)
@@ -37,7 +43,17 @@ fn SavedStudy.has_every_pair(self) -> Bool {
   true
 }
 
-// Returns none if the pairs don't match the options, or a count is too large.
+// Whether a start has a place for each option, in order, among those that it began with.
+fn has_every_place(start: Start, option_count: Size) -> Bool {
+  if start.places.size != option_count or start.option_count < option_count { return false }
+  for at, place in start.places {
+    if place >= start.option_count or (at > 0 and place <= start.places[at - 1]) { return false }
+  }
+
+  true
+}
+
+// Returns none if the pairs or the start don't match the options, or a count is too large.
 pub fn ledger_of(study: SavedStudy) -> Ledger? {
   claim (result is not none) == study.is_complete()
   claim if result is some(ledger) { ledger.size() == study.options.size }
@@ -47,7 +63,9 @@ pub fn ledger_of(study: SavedStudy) -> Ledger? {
   }
 
   if not study.has_every_pair() { return none }
-  var ledger = Ledger.new(study.options.size, study.confidence, study.margin)
+  start = study.start else Start.new(study.options.size)
+  if not has_every_place(start, study.options.size) { return none }
+  var ledger = Ledger.from_start(start, study.confidence, study.margin)
   for later, row in study.pairs {
     invariant ledger.size() == study.options.size and ledger.is_held_to(study.confidence)
     invariant every b in 0..later {
@@ -70,8 +88,10 @@ pub fn ledger_of(study: SavedStudy) -> Ledger? {
 
 // The claims above are written in terms of these definitions.
 
-// Whether there's one entry for each pair of options, and none has a count above 2^53.
+// Whether there's one entry for each pair of options, none has a count above 2^53, and any start
+// matches the options.
 pub spec fn SavedStudy.is_complete(self) -> Bool {
+  if @start is some(start) and not start.is_start_of(@options.size) { return false }
   @pairs.size == @options.size and every later, row in @pairs {
     row.size == later and every pair in row { pair.fits() }
   }

@@ -81,3 +81,44 @@ test "the largest counts can be restored and added to" {
   study.report(Pair { first: "warm", second: "flat" }, :first)
   expect study.tally("warm", "flat").wins == 9_007_199_254_740_993
 }
+
+test "a save from before there were withdrawals loads, and can have one" {
+  text = `{"options":["a","b","c"],"confidence":0.95,"margin":0.1,"pairs":[[],`
+    + `[{"wins":4,"losses":0,"ties":0,"skips":0,"showings":4}],`
+    + `[{"wins":0,"losses":0,"ties":0,"skips":0,"showings":0},`
+    + `{"wins":2,"losses":1,"ties":0,"skips":0,"showings":3}]]}`
+
+  var study = json.decode<Study>(text)
+  expect json.encode(study) == text
+  study.withdraw("a")
+  expect study.tally("b", "c") == Tally { wins: 2, losses: 1 } and study.recommendation() == "b"
+}
+
+const withdrawn_sample = `{"options":["warm","flat"],"confidence":0.9,"margin":0,`
+  + `"start":{"option_count":3,"places":[0,2]},"pairs":[[],[`
+  + `{"wins":0,"losses":0,"ties":1,"skips":0,"showings":0}]]}`
+
+test "the saved form after a withdrawal stays as it is" {
+  var study = Study.new(["warm", "loud", "flat"], confidence: 0.9)
+  study.report(Pair { first: "warm", second: "loud" }, :first)
+  study.report(Pair { first: "warm", second: "flat" }, :tie)
+  study.withdraw("loud")
+  expect json.encode(study) == withdrawn_sample
+  expect json.encode(json.decode<Study>(withdrawn_sample)) == withdrawn_sample
+}
+
+test "a damaged start is refused" {
+  (good, bad) = each(
+    (`"option_count":3,`, ""),
+    (`"option_count":3`, `"option_count":2`),
+    (`"option_count":3`, `"option_count":0`),
+    (`"places"`, `"plaices"`),
+    (`[0,2]`, `[0]`),
+    (`[0,2]`, `[0,1,2]`),
+    (`[0,2]`, `[2,0]`),
+    (`[0,2]`, `[2,2]`),
+    (`[0,2]`, `[-1,2]`),
+  )
+
+  expect json.decode<Study>(withdrawn_sample.replace(good, bad)) fails json.Error { .. }
+}
