@@ -1,5 +1,6 @@
 // Runs a study of 1,000 options, which is the largest that README.md speaks of.
 
+import json
 import pairwise { Pair, Study }
 
 const option_count = 1000
@@ -45,5 +46,16 @@ fn main() {
   check(
     study.verdict().outcome == :good_enough and study.next_pair() is none,
     "0 to be good enough",
+  )
+
+  // Without 0, the rest are a chain. Withdrawing the earliest option moves the most pairs.
+  study.withdraw("0")
+  study = json.decode<Study>(json.encode(study))
+  check(study.options.size == option_count - 1, "one option fewer")
+  check(study.circles().is_empty() and study.next_pair() is not none, "a question, and no circle")
+  for option in 1..option_count - 2 { study.withdraw("{option}") }
+  check(
+    study.options == ["998", "999"] and study.outright_winner() == "998",
+    "998 to be left to win",
   )
 }

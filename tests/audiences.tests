@@ -277,6 +277,44 @@ test "an option that's always skipped keeps a study from ending, whatever the ma
   expect run(edit study, 1000, (a, b) => if max(a, b) == 2 { :skip } else { :tie }) == 1000
 }
 
+test "a study with an option that's always skipped ends once that's withdrawn" {
+  var rng = random.new(each(0..5)), study = new_study(5, edit rng)
+  broken = each(0, 4)
+  asked = run(edit study, 300, (a, b) => {
+    if a == broken or b == broken { :skip } else { choose(edit rng, ladder(a, b)) }
+  })
+
+  expect asked == 300
+  study.withdraw("{broken}")
+  _ = run(edit study, 5000, (a, b) => choose(edit rng, ladder(a, b)))
+  expect study.outright_winner() == if broken == 0 { "1" } else { "0" }
+}
+
+test "equal options seldom produce a winner, though all but the luckiest pair are withdrawn" {
+  set_time_limit(120s)
+  var rng = random.new(1), false_winners = 0
+  for _ in 0..200 {
+    var study = new_study(12, edit rng), pairs = List<Pair>()
+    for a in 0..12 {
+      for b in 0..a { pairs.push(Pair { first: "{a}", second: "{b}" }) }
+    }
+
+    for pair in pairs {
+      for _ in 0..40 { study.report(pair, choose(edit rng, 0.5)) }
+    }
+
+    leads = pairs.map(pair => study.tally(pair.first, pair.second).lead().abs())
+    luckiest = pairs[leads.find_max_by(lead => lead) else panic("there are pairs")]
+    for name in study.options.filter(name => name != luckiest.first and name != luckiest.second) {
+      study.withdraw(name)
+    }
+
+    if study.outright_winner() is not none { false_winners += 1 }
+  }
+
+  expect false_winners <= 10  // That's 5% of the studies.
+}
+
 test "the best option is found despite ties, skips and a liking for the first side" {
   var rng = random.new(each(0..3)), study = new_study(5, edit rng)
   _ = run(edit study, 20_000, (a, b) => match rng.below(10) {

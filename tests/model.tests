@@ -1,5 +1,6 @@
 // Compares a study's conclusions with a slow model, which only reads its tallies and bounds.
 
+import json
 import pairwise { Outcome, Pair, Standing, Study, Verdict }
 
 const names: List<Text> = ["a", "b", "c", "d", "e", "f"]
@@ -292,4 +293,25 @@ test "changing the margin changes nothing else" (results: [Result; 10], asked: u
   after.set_margin(each(0.05, 0.2, 0.49))
   expect_same_findings(after, before)
   expect after.stand_in().pairs == before.stand_in().pairs
+}
+
+test "a study agrees with the model after each withdrawal" (results: [Result; 15], picks: [u8; 4]) {
+  set_time_limit(120s)
+  whole = study_with(6, results)
+  var study = copy whole
+  for pick in picks {
+    gone = copy study.options[pick % study.options.size]
+    left = study.options.filter(name => name != gone)
+    study.withdraw(gone)
+    if pick >= 128 { study = json.decode<Study>(json.encode(study)) }
+
+    expect study.options == left
+    for a in left {
+      for b in left.filter(name => name != a) {
+        expect study.tally(a, b) == whole.tally(a, b) and study.bounds(a, b) == whole.bounds(a, b)
+      }
+    }
+
+    check(study)
+  }
 }

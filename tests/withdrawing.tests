@@ -132,3 +132,43 @@ test "a study can be saved and restored between withdrawals" {
   study.withdraw("a")
   expect study.verdict() == verdict("b", :outright_winner)
 }
+
+// An answer or a withdrawal picks one of the open questions or the options, by its position.
+type Step = ask_three | answer(u8, Answer) | withdraw(u8) | restore
+
+test "options can be withdrawn while several people have questions open" (steps: [Step]) {
+  var study = study_with("abcdef", ""), gone = List<Text>()
+  var open = List<Text>(), last_asked = Map<List<Char>, Text>()
+  for step in steps {
+    match step {
+      :ask_three => for _ in 0..3 {
+        pair = study.next_pair() else break
+        names = pair.first + pair.second
+        expect not gone.any(name => names.contains(name))
+        expect last_asked.put(names.char_list().sorted(), names) != names
+        open.push(names)
+      }
+      :answer(pick, answer) => {
+        if open.is_empty() { continue }
+        names = open.swap_remove(pick % open.size)
+        if gone.any(name => names.contains(name)) {
+          before = json.encode(study)
+          expect add(edit study, names, answer, 1) fails :unknown_option(_)
+          expect json.encode(study) == before
+        } else {
+          add(edit study, names, answer, 1)
+        }
+      }
+      :withdraw(pick) => {
+        name = copy study.options[pick % study.options.size]
+        if gone.size == 4 {
+          expect study.withdraw(name) fails :too_few_options
+        } else {
+          study.withdraw(name)
+          gone.push(name)
+        }
+      }
+      :restore => study = restored(study)
+    }
+  }
+}
