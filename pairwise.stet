@@ -88,6 +88,8 @@ pub fn Study.new(
     result.options == old options and result.is_held_to(confidence) and result.margin() == margin
   }
 
+  claim if succeeds { result.starting_count() == result.options.size }
+
   claim if succeeds {
     every a in result.options {
       every b in result.options { a == b or result.tally(a, b) == Tally {} }
@@ -130,6 +132,7 @@ pub fn Study.set_margin(edit self, margin: F64) fails Problem {
   claim succeeds == (0.0 <= margin < 0.5)
   claim if succeeds { @margin() == margin } else { identical(self, old self) }
   claim every level: Confidence { @is_held_to(level) == (old self).is_held_to(level) }
+  claim @starting_count() == (old self).starting_count()
   claim @has_same_answers(old self)
 
   claim every a in @options {
@@ -148,6 +151,40 @@ pub fn Study.set_margin(edit self, margin: F64) fails Problem {
 // Takes an option out of the study for good, along with its results. The study goes on among the
 // others, and each of their pairs keeps its tally, its bounds and its order of showing.
 pub fn Study.withdraw(edit self, option: Str) fails Problem {
+  claim never panics
+  claim terminates
+  spec before = old self
+
+  claim if not before.options.has(option) {
+    fails :unknown_option(name) and name == option
+  } else if before.options.size == 2 {
+    fails :too_few_options
+  } else {
+    succeeds
+  }
+
+  claim if fails { identical(self, before) }
+  claim every level: Confidence { @is_held_to(level) == before.is_held_to(level) }
+  claim @starting_count() == before.starting_count()
+  claim identical(@margin(), before.margin())
+
+  // It alone leaves, and the others stay in their order.
+  claim if succeeds { not @options.has(option) }
+  claim if succeeds and before.options.find(option) is some(at) {
+    @options == before.options[..at] + before.options[at + 1..]
+  }
+
+  claim every a in @options {
+    every b in @options {
+      if a != b {
+        @tally(a, b) == before.tally(a, b)
+          and identical(@bounds(a, b), before.bounds(a, b))
+          and @times_asked(a, b) == before.times_asked(a, b)
+          and @goes_first(a, b) == before.goes_first(a, b)
+      }
+    }
+  }
+
   at = @options.find(option) else fail :unknown_option(option)
   if @options.size <= 2 { fail :too_few_options }
   _ = @options.remove(at)
@@ -162,6 +199,7 @@ pub fn Study.next_pair(edit self) -> Pair? {
   claim (result is none) == (old self).is_settled()
   claim if result is none { identical(self, old self) }
   claim every level: Confidence { @is_held_to(level) == (old self).is_held_to(level) }
+  claim @starting_count() == (old self).starting_count()
   claim @options == old @options and identical(@margin(), (old self).margin())
   claim @has_same_answers(old self)
 
@@ -205,6 +243,7 @@ pub fn Study.report(edit self, pair: Pair, answer: Answer) fails Problem {
   claim succeeds == @is_pair(pair.first, pair.second)
   claim if fails { identical(self, old self) }
   claim every level: Confidence { @is_held_to(level) == (old self).is_held_to(level) }
+  claim @starting_count() == (old self).starting_count()
   claim @options == old @options and identical(@margin(), (old self).margin())
   claim if answer is :skip { @has_same_answers(old self) }
 
@@ -637,7 +676,11 @@ pub spec fn Study.is_real(self, circle: Circle) -> Bool {
     and @confidently_beats(names[names.size - 1], names[0])
 }
 
-// Whether this is the study's confidence, and its bounds need the evidence that goes with that.
+// How many options the study began with.
+pub spec fn Study.starting_count(self) -> Int { @ledger.start.option_count }
+
+// Whether this is the study's confidence, and its bounds need the evidence that goes with that and
+// with its starting count.
 pub spec fn Study.is_held_to(self, confidence: Confidence) -> Bool {
   @ledger.is_held_to(confidence)
 }

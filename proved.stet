@@ -141,6 +141,7 @@ pub proof fn restoring_loses_nothing(study: Study, restored: Study) {
   claim restored.options == study.options
   claim identical(restored.stand_in().confidence, study.stand_in().confidence)
   claim identical(restored.margin(), study.margin())
+  claim restored.starting_count() == study.starting_count()
   claim every a in study.options {
     every b in study.options {
       a == b
@@ -188,10 +189,10 @@ pub proof fn saved_study_is_accepted(study: Study) {
   claim Study.from_stand_in(form) is not none
 }
 
-pub type Step = ask | report(Pair, Answer) | set_margin(F64)
+pub type Step = ask | report(Pair, Answer) | set_margin(F64) | withdraw(Text)
 
 // Shows a pair, and takes the steps until the same two options come up again. Whatever was asked,
-// reported or set in between, they come the other way round.
+// reported, set or withdrawn in between, they come the other way round.
 pub fn order_alternates(edit study: Study, steps: [Step]) -> Bool {
   claim result
 
@@ -202,6 +203,7 @@ pub fn order_alternates(edit study: Study, steps: [Step]) -> Bool {
     match step {
       :report(pair, answer) => study.report(pair, answer) catch _ { continue }
       :set_margin(margin) => study.set_margin(margin) catch _ { continue }
+      :withdraw(option) => study.withdraw(option) catch _ { continue }
       :ask => if study.next_pair() is some(pair) {
         if pair == shown { return false }
         if pair == Pair { first: shown.second, second: shown.first } { return true }
@@ -210,4 +212,45 @@ pub fn order_alternates(edit study: Study, steps: [Step]) -> Bool {
   }
 
   true
+}
+
+// Withdraws an option, and takes the steps. Whatever they are, no question has it, no report about
+// it is taken, and it's never one of the options again.
+pub fn withdrawal_is_for_good(edit study: Study, gone: Str, steps: [Step]) -> Bool {
+  claim result
+
+  study.withdraw(gone) catch _ { return true }
+  for step in steps {
+    invariant not study.options.has(gone)
+
+    match step {
+      :report(pair, answer) => {
+        study.report(pair, answer) catch _ { continue }
+        if pair.first == gone or pair.second == gone { return false }
+      }
+      :set_margin(margin) => study.set_margin(margin) catch _ { continue }
+      :withdraw(option) => study.withdraw(option) catch _ { continue }
+      :ask => if study.next_pair() is some(pair) {
+        if pair.first == gone or pair.second == gone { return false }
+      }
+    }
+  }
+
+  not study.options.has(gone)
+}
+
+// A name that isn't one of the options, such as one that was withdrawn, is in no result.
+pub proof fn results_name_only_options(study: Study, gone: Str) {
+  require not study.options.has(gone)
+
+  claim study.recommendation() != gone and study.outright_winner() != gone
+  claim every circle in study.circles() { not circle.options.has(gone) }
+  claim study.verdict().option != gone
+  claim if study.verdict().outcome is :no_clear_winner(beaters) { not beaters.has(gone) }
+  claim every row in study.standings() {
+    row.option != gone
+      and not row.confidently_beats.has(gone)
+      and not row.confidently_beaten_by.has(gone)
+      and not row.level_with.has(gone)
+  }
 }

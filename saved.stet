@@ -59,6 +59,10 @@ pub fn ledger_of(study: SavedStudy) -> Ledger? {
   claim if result is some(ledger) { ledger.size() == study.options.size }
   claim if result is some(ledger) { identical(ledger.margin, study.margin) }
   claim if result is some(ledger) {
+    ledger.start == (study.start else Start.new(study.options.size))
+  }
+
+  claim if result is some(ledger) {
     ledger.is_held_to(study.confidence) and are_pairs_of(study.pairs, ledger)
   }
 

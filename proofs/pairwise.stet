@@ -259,6 +259,17 @@ internal proof fn same_margin_agrees(a: Study, b: Study) {
       and a.is_confidently_beaten(option) == b.is_confidently_beaten(option)
       and a.worst_case_win_count(option) == b.worst_case_win_count(option)
       and a.best_case_win_count(option) == b.best_case_win_count(option)
+  } by {
+    count_same(
+      a.options,
+      other => a.beats(option, other) and not a.is_open(option, other),
+      other => b.beats(option, other) and not b.is_open(option, other),
+    )
+    count_same(
+      a.options,
+      other => a.beats(option, other) or a.is_open(option, other),
+      other => b.beats(option, other) or b.is_open(option, other),
+    )
   }
 }
 
