@@ -17,7 +17,8 @@ fn ask(pair: Pair) -> Answer {
 fn main() {
   var study = Study.new(["flat", "warm", "bright"], margin: 0.1)
 
-  // Always set a budget: an option that's always skipped can keep a study from ending.
+  // Always set a budget: an option that's always skipped can keep a study from ending, until you
+  // take it out with `study.withdraw`.
   for _ in 0..200 {
     pair = study.next_pair() else break
     study.report(pair, ask(pair))
@@ -45,6 +46,7 @@ a listener whose preferences run in a circle.
 | `margin()`, `set_margin(margin)` | How small a difference doesn't matter. It can be changed at any time, and is saved with the study. |
 | `next_pair()` | Returns the two options to show, in order, or none once the study is settled. Call it once for each showing. Several questions can be open at once. |
 | `report(pair, answer)` | Records an answer. The pair can be one that you chose yourself, and its order is then yours to alternate. |
+| `withdraw(option)` | Takes an option and its results out of the study, for good. The others keep their answers. |
 | `verdict()` | The recommended `option`, and the first `outcome` that applies: `:outright_winner`, `:good_enough`, `:no_clear_winner(beaters)` or `:unfinished`. The beaters are the options that confidently beat it. |
 | `standings()` | A row for each option, best first, so the recommended one leads. It has `option`, `win_count`, `is_good_enough`, `confidently_beats`, `confidently_beaten_by`, `level_with` and `shortfall`. |
 | `recommendation()` | The option that beats the most others so far. It's a best guess at any time. |
@@ -57,6 +59,27 @@ a listener whose preferences run in a circle.
 A call fails with a `Problem` if a name is unknown or repeated, there are too few, or a margin isn't
 from 0 up to but not including 0.5. To keep a study between sessions, use `json.encode(study)` and
 `json.decode<Study>(text)`.
+
+## Withdrawing an option
+If an option turns out to be broken, withdraw it. You can at any time, so long as two are left.
+
+```stet
+fn drop_broken(edit study: Study, option: Str) {
+  study.withdraw(option) catch problem {
+    // That's :unknown_option, or else :too_few_options. The study is as it was.
+    Console.print("Couldn't withdraw {option}: {problem}")
+  }
+}
+```
+
+The study goes on among the others, with its answers about them. Beating the withdrawn option or
+losing to it no longer counts, so a withdrawal can settle a study or unsettle one. Its name is then
+unknown, and can't be brought back. If a question about it is still open, expect the report to fail
+with `:unknown_option`.
+
+The other pairs' bounds don't narrow, so you can look at the results before you choose what to
+withdraw. Where this page gives the answers that a pair needs, go by the number of options that the
+study began with.
 
 ## Choosing a margin
 Ask how often you could bear your choice losing to another option. If 60 to 40 is too close to
@@ -91,8 +114,9 @@ soon as it can, so with a margin it often calls an option good enough that would
 outright.
 
 With a margin above 0, a study whose questions are answered always ends. A skip isn't an answer, so
-an option that's always skipped can still keep a study from ending. With a margin of 0, so can a tie
-between the best option and any other.
+an option that's always skipped can still keep a study from ending, until you
+[withdraw it](#withdrawing-an-option). With a margin of 0, so can a tie between the best option and
+any other.
 
 ## How it decides
 An option **beats** another if it has more wins than losses against it, and **confidently beats** it
@@ -111,8 +135,9 @@ haven't confidently beaten it than any option has confident wins. If one of thos
 an eighth of their average number of questions, it's asked next.
 
 Time and memory grow with the square of the number of options. Choosing a pair takes about 1 ms with
-100 options, and 0.15 s with 1,000. The standings take up to 0.3 s with 1,000. Finding circles can
-grow with the cube: it can take half a second with 1,000 options.
+100 options, and 0.15 s with 1,000. The standings take up to 0.3 s with 1,000, and a withdrawal a
+few milliseconds. Finding circles can grow with the cube: it can take half a second with 1,000
+options.
 
 ## What's proved
 Here "confidently beats" means that the lower bound from `bounds` is above 0.5. That such a result
@@ -128,6 +153,13 @@ only tested.
 - A margin is accepted exactly when it's at least 0 and less than 0.5, and a refused one changes
   nothing. Changing it changes no count, bound, recommendation, outright winner, circle or pair's
   order of showing. Asking and reporting leave it as it is.
+- Withdrawing an unknown name is refused as unknown, and withdrawing one of the last two as too few.
+  A refusal changes nothing. Any other withdrawal removes just that option, and keeps the others in
+  order. It changes none of their pairs' tallies, bounds or order of showing, nor the margin. The
+  other rules here then hold among the options that are left.
+- A withdrawn option is never again one of the options, in a question or in an accepted report,
+  whatever is asked, reported, set or withdrawn, and restoring doesn't bring it back. The
+  recommendation, outright winner, circles, verdict and standings name only the study's options.
 - An option is called the outright winner exactly when it confidently beats every other. It's then
   the recommended option, the study is settled, and no circle is shown.
 - No option beats more others than the recommended one does. A draw goes to the one with more
@@ -154,19 +186,20 @@ only tested.
   pair has been asked k times, the pair that `next_pair` returns has been asked fewer than
   16n²(k + 1) times. That's a loose limit, and how soon a winner is found is only tested.
 - Each time that `next_pair` returns the same two options, they're the other way round, whatever
-  was asked or reported in between, and whatever margins were set.
+  was asked, reported or withdrawn in between, and whatever margins were set.
 - A study keeps the confidence that it was started with.
 - A restored study has the same options, confidence, margin, counts and order of showing, and the
   same bounds and conclusions. A saved form is refused exactly when it has too few options or a
-  repeated one, doesn't have one entry for each pair, or has a count above 2^53. These proofs stop
-  at that form, and leave out its JSON.
+  repeated one, doesn't have one entry for each pair, has a count above 2^53, or records starting
+  places that don't match its options. These proofs stop at that form, and leave out its JSON.
 
 ## What's only tested
 - That the bounds are as reliable as stated. Without ties they equal the published formula, and with
   ties they're never wider. The inequality that lets a tie narrow them, which bounds.stet explains,
   is checked on a grid. The risk for a whole study is worked out exactly for a pair's first 500 wins
   and losses, with 2 to 1,000 options, and for its first 100 to 1,000 answers when 10% to 99% are
-  ties. It's simulated in studies of six options with ties and skips.
+  ties. It's simulated in studies of six options with ties and skips, and in studies of twelve where
+  all but the luckiest pair are withdrawn.
 - That enough answers close a pair at any margin above 0, and so that a study whose questions are
   answered ends. The table above is tested too, and margins down to 0.001.
 - Which circles are shown: that they're shortest, that they include every option on a circle in the
@@ -178,7 +211,8 @@ only tested.
   that are open at once are spread over the pairs, whatever was reported before.
 - That a study carries on from its JSON as it would have, with the same bounds and questions, and
   that malformed JSON is refused, and quickly if it names many options but leaves out their pairs.
-  That includes refusing a save with a bad margin, and reading one that has no margin.
+  That includes refusing a save with a bad margin, and reading one from before there were margins or
+  withdrawals.
 
 ## Can it panic?
 A confidence that isn't strictly between 0 and 1 is a caller's mistake, and is checked at run time
