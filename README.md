@@ -122,8 +122,10 @@ any other.
 An option **beats** another if it has more wins than losses against it, and **confidently beats** it
 if the lower bound is above 0.5. With the default confidence, there's at most a 5% chance that any
 bound in a study is ever wrong, however often you look. That assumes that answers are independent,
-that tastes don't change and, if people favor one side, that both orders are answered as often. It
-takes 10 straight wins to be confident with two options, 15 with five and 21 with twenty, and far
+that tastes don't change and, if someone favors one side, that they answer both orders as often. Two
+people who take turns on one pair each see only one order, which can make a false winner.
+
+It takes 10 straight wins to be confident with two options, 15 with five and 21 with twenty, and far
 more answers if a pair is close. Ties are evidence that two options are close, and do little to hold
 back a clear preference: with five options, 25 wins and 60 ties make a confident win.
 
@@ -140,58 +142,74 @@ few milliseconds. Finding circles can grow with the cube: it can take half a sec
 options.
 
 ## What's proved
-Here "confidently beats" means that the lower bound from `bounds` is above 0.5. That such a result
-has more wins than losses is proved. That enough wins lead to one, and how seldom it's wrong, are
-only tested.
+Two gaps apply to all of these rules:
+- They take the bounds as given. A confident win is proved to have more wins than losses. That
+  enough answers make a pair decided or level, and how seldom a bound is wrong, are only tested.
+- Those about saving and restoring cover the data that's saved. Writing it as JSON and reading that
+  back are only tested.
 
+**Answers and settings**
 - One option's wins against another are that one's losses, and their ties are the same.
 - A study starts with no results. A report adds one to the right count of the right pair, and
   changes no other. A refused report changes nothing.
-- A skip changes no wins, losses or ties, and no bound. It leaves the recommendation, the outright
-  winner, the circles, `is_settled`, the verdict and the standings as they were. So does a call of
-  `next_pair`.
+- Neither a skip nor a call of `next_pair` changes any wins, losses, ties or bounds. The
+  recommendation, outright winner, circles, `is_settled`, verdict and standings stay as they were.
 - A margin is accepted exactly when it's at least 0 and less than 0.5, and a refused one changes
   nothing. Changing it changes no count, bound, recommendation, outright winner, circle or pair's
   order of showing. Asking and reporting leave it as it is.
-- Withdrawing an unknown name is refused as unknown, and withdrawing one of the last two as too few.
-  A refusal changes nothing. Any other withdrawal removes just that option, and keeps the others in
-  order. It changes none of their pairs' tallies, bounds or order of showing, nor the margin. The
-  other rules here then hold among the options that are left.
-- A withdrawn option is never again one of the options, in a question or in an accepted report,
-  whatever is asked, reported, set or withdrawn, and restoring doesn't bring it back. The
-  recommendation, outright winner, circles, verdict and standings name only the study's options.
+- A study keeps the confidence that it was started with.
+
+**Results**
 - An option is called the outright winner exactly when it confidently beats every other. It's then
   the recommended option, the study is settled, and no circle is shown.
 - No option beats more others than the recommended one does. A draw goes to the one with more
-  confident wins, then to the greater sum of estimated chances, and then to the earlier one. The
-  sums are compared as floats, so between equal records, rounding may pick the later option. The
-  formula for an estimated chance is only tested.
+  confident wins, then to the one whose estimated chances against the others add up to more, and
+  then to the earlier one. Between equal records, rounding may pick the later option. The formula
+  for an estimated chance is only tested.
 - Every circle that's shown has three or more different options, each confidently beating the next
   and the last beating the first. If every option is confidently beaten, a circle is shown. If the
-  recommended option isn't confidently beaten, none is.
-- A study is settled exactly when the recommended option is good enough, or it's confidently beaten
-  and no other option could beat more others than it does, however the open pairs turned out. A
-  level pair counts as it stands. Unless the recommended option is only good enough, no option would
-  then beat more others in a later study, so long as the decided and level pairs stood.
-- With a margin of 0, no pair is level, and only an outright winner is good enough. If such a study
-  settles without one, the first circle that's shown starts at the recommended option.
+  recommended option isn't confidently beaten, no circle is shown.
 - The verdict gives the recommended option and the first outcome that applies. It's unfinished
   exactly when the study isn't settled. With no clear winner, it names just the options that
-  confidently beat that one.
-- The standings have each option once, ordered by the rule for the recommendation, which comes
-  first. Each row's count, lists, shortfall and `is_good_enough` follow from the tallies and bounds
-  as described above.
+  confidently beat the recommended one.
+- The standings have each option once, ordered by the rule for the recommendation, so that the
+  recommended one is first. Each row follows from the tallies and bounds as described above.
+
+**Settling**
+- A study is settled exactly when the recommended option is good enough, or is confidently beaten
+  and can't be overtaken. It can't be overtaken if no option would beat more others than it does,
+  however the open pairs turned out. A level pair counts as it stands.
+- If a study settles with an outright winner or with no clear winner, more answers can't make
+  another option beat more others than the recommended one. That holds only while no option is
+  withdrawn, and no decided or level pair changes who's ahead.
+- With a margin of 0, no pair is level, and only an outright winner is good enough. If such a study
+  settles without an outright winner, it shows a circle, and the first starts at the recommended
+  option.
+
+**Questions**
 - `next_pair` only returns an open pair, and returns none exactly when the study is settled.
-- No pair is asked about without limit while one that could matter waits. With n options, if such a
-  pair has been asked k times, the pair that `next_pair` returns has been asked fewer than
-  16n²(k + 1) times. That's a loose limit, and how soon a winner is found is only tested.
 - Each time that `next_pair` returns the same two options, they're the other way round, whatever
   was asked, reported or withdrawn in between, and whatever margins were set.
-- A study keeps the confidence that it was started with.
-- A restored study has the same options, confidence, margin, counts and order of showing, and the
-  same bounds and conclusions. A saved form is refused exactly when it has too few options or a
-  repeated one, doesn't have one entry for each pair, has a count above 2^53, or records starting
-  places that don't match its options. These proofs stop at that form, and leave out its JSON.
+- No pair is asked about without limit while one that could matter waits. What's proved is a loose
+  limit on the study's own counts: with n options, if a pair that could matter has been asked k
+  times, `next_pair` returns one that's been asked fewer than 16n²(k + 1) times. That a question is
+  counted when it gets no report is only tested, and so is how soon a winner is found.
+
+**Withdrawing**
+- Withdrawing an unknown name is refused as unknown. Otherwise, withdrawing one of the last two is
+  refused as too few. A refusal changes nothing.
+- Any other withdrawal removes just that option, and keeps the others in order. Their pairs keep
+  their tallies, bounds and order of showing, and the study keeps its margin. The other rules here
+  then hold among the options that are left.
+- A withdrawn option never comes back, even after restoring. It's in no later question, accepted
+  report, recommendation, outright winner, circle, verdict or standings.
+
+**Saving**
+- A restored study has the same options, confidence, margin, tallies and order of showing, and the
+  same bounds and conclusions.
+- Once its JSON has been read, a save is refused exactly when it has too few options or a repeated
+  one, doesn't have one entry for each pair, or has a count above 2^53, or when its record of where
+  the options stood before any withdrawal doesn't match them.
 
 ## What's only tested
 - That the bounds are as reliable as stated. Without ties they equal the published formula, and with
