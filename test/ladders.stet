@@ -1,0 +1,48 @@
+// Counts the answers that studies need on a ladder, where the odds of preferring an option double
+// with each rung that it stands higher. Options are named by their rungs, and 0 is the top.
+
+import pairwise { Pair, Study }
+import random { Rng }
+
+const study_count = 41
+
+data Audience {
+  option_count: Size,
+  margin: F64 = 0.0,
+  // This many questions go unanswered at the start.
+  spell: Int = 0,
+}
+
+fn rung(name: Str) -> Int { name.to_int() else panic("options are named by their rungs") }
+
+fn chance_of_first(pair: Pair) -> F64 {
+  1.0 / (1.0 + 2.0.pow(F64(rung(pair.first) - rung(pair.second))))
+}
+
+fn answers_needed(audience: Audience, edit rng: Rng) -> Int {
+  var options = List.filled_by(audience.option_count, number => "{number}")
+  rng.shuffle(edit options)
+  var study = Study.new(options, margin: audience.margin), answers = 0
+  for _ in 0..audience.spell { _ = study.next_pair() }
+  loop {
+    pair = study.next_pair() else return answers
+    study.report(pair, if rng.chance(chance_of_first(pair)) { :first } else { :second })
+    answers += 1
+  }
+}
+
+fn median(audience: Audience) -> Int {
+  var rng = random.new(1)
+  List.filled_by(study_count, _ => answers_needed(audience, edit rng)).sorted()[study_count / 2]
+}
+
+fn check(audience: Audience, most: Int) {
+  answers = median(audience)
+  Console.print("{audience}: {answers} answers, of at most {most}")
+  if answers > most { panic("expected fewer answers") }
+}
+
+fn main() {
+  usual = median(Audience { option_count: 10, margin: 0.1 })
+  check(Audience { option_count: 10, margin: 0.1, spell: 1000 }, usual * 3 / 2)
+}
