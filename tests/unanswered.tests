@@ -53,3 +53,41 @@ test "an option that people go on skipping gets at most 20 of the first 60 quest
 
   expect about_e <= 20
 }
+
+type Length = Int where 0 <= it <= 2000
+
+test "a spell costs few answers, whenever it comes and however long it is" (
+  answers_before: u8,
+  length: Length,
+  misses: [Miss; 3],
+  is_restored: Bool,
+  place: u8,
+  habits: [Answer; 6],
+) {
+  set_time_limit(120s)
+  var quiet = study_of("abcd"), study = copy quiet
+  favorite = quiet.options[place % 4]
+  usual = run(edit quiet, 10_000, pair => by_habit(favorite, habits, pair))
+
+  answers = run(edit study, answers_before % 40, pair => by_habit(favorite, habits, pair))
+  for at in 0..length { run_spell(edit study, 1, misses[at % 3]) }
+  if is_restored { study = json.decode<Study>(json.encode(study)) }
+  _ = run(edit study, usual * 3 / 2 - answers, pair => by_habit(favorite, habits, pair))
+  expect study.outright_winner() == favorite
+}
+
+// The position of a pair in the order ab, ac, bc, ad, and so on.
+fn position(pair: Pair) -> Int {
+  (a, b) = (Int(pair.first[0] - 'a'), Int(pair.second[0] - 'a'))
+  max(a, b) * (max(a, b) - 1) / 2 + min(a, b)
+}
+
+// The favorite always wins. Each other pair has one answer, as if its earlier letter came first.
+fn by_habit(favorite: Str, habits: [Answer], pair: Pair) -> Answer {
+  if pair.first == favorite or pair.second == favorite { return favoring(favorite, pair) }
+  match habits[position(pair)] {
+    :first => earlier_letter(pair)
+    :second => earlier_letter(Pair { first: pair.second, second: pair.first })
+    :tie | :skip => :tie
+  }
+}
