@@ -37,6 +37,9 @@ README.md defines the margin, the bar, a level or open pair, and an option that'
     order, the confidence and the margin.
 15. Withdrawing an unknown name is refused as an unknown option. Otherwise, withdrawing one of the
     last two is refused as too few options. A refused withdrawal changes nothing.
+16. After a spell of skips or unanswered questions, a study needs about as many answers as if there
+    had been none. A pair that goes on being missed while others are answered is put off, and
+    questions that are open at once are spread over the pairs.
 
 ## Other rules
 - No option can be added once a study starts. Names are compared exactly, and one may be empty.
@@ -67,4 +70,6 @@ README.md defines the margin, the bar, a level or open pair, and an option that'
 - A save that has no margin is read with a margin of 0.
 - A save doesn't hold a withdrawn option's name or results. It gains a field, "start", only once an
   option has been withdrawn.
+- A saved pair may have a field "misses", which only affects the choice of questions. Without it, as
+  in an older save, its skips and unanswered questions are taken to have come since the last answer.
 - The same calls always give the same questions. Nothing is random.

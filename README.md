@@ -131,10 +131,17 @@ back a clear preference: with five options, 25 wins and 60 ties make a confident
 
 The **champion** is an option that could still beat the most others, and has little evidence against
 it. Its **challenger** is an opponent in an open pair that has a good chance against it and has
-seldom been asked about. A pair that's mostly skipped or left unanswered is put off, but no open
-pair is dropped. A pair **could matter** if it's open, and one of its options has more others that
-haven't confidently beaten it than any option has confident wins. If one of those falls below about
-an eighth of their average number of questions, it's asked next.
+seldom been asked about.
+
+A pair's **question count** is its answers, plus its showings and skips since the last of them, which
+are its **misses**. A **spell** runs from one answer in the study to the next, and once it's over,
+a pair's misses in it count as one. So open questions are spread over the pairs, but a crawler or an
+outage leaves almost no trace.
+
+A pair that keeps being missed while others are answered is put off, but no open pair is dropped. A
+pair **could matter** if it's open, and one of its options has more others that haven't confidently
+beaten it than any option has confident wins. If one of those falls below about an eighth of their
+average question count, it's asked next.
 
 Time and memory grow with the square of the number of options. Choosing a pair takes about 1 ms with
 100 options, and 0.15 s with 1,000. The standings take up to 0.3 s with 1,000, and a withdrawal a
@@ -191,8 +198,8 @@ Two gaps apply to all of these rules:
 - Each time that `next_pair` returns the same two options, they're the other way round, whatever
   was asked, reported or withdrawn in between, and whatever margins were set.
 - No pair is asked about without limit while one that could matter waits. What's proved is a loose
-  limit on the study's own counts: with n options, if a pair that could matter has been asked k
-  times, `next_pair` returns one that's been asked fewer than 16n²(k + 1) times. That a question is
+  limit on the study's own counts: with n options, if a pair that could matter has a question count
+  of k, `next_pair` returns one whose count is under 8n²(k + 1). That a question is
   counted when it gets no report is only tested, and so is how soon a winner is found.
 
 **Withdrawing**

@@ -12,9 +12,12 @@ const cost_of_a_loss = 7.0
 // A pair begins to count against an option when its upper bound falls this close to the bar.
 const narrow_hope = 0.25
 
-// A duel is neglected once the average one has had this many times its attention. In simulations, 8
-// added about 3% to the questions of an ordinary study, and 4 added about 10%.
+// A duel is neglected once the average one has been asked this many times as often. In simulations,
+// 8 added about 3% to the questions of an ordinary study, and 4 added about 10%.
 const neglect_ratio = 8
+
+// A pair that has had this many answers isn't put off by as many misses.
+const free_misses = 2
 
 pub data Duel { champion: Int, challenger: Int }
 
@@ -38,7 +41,7 @@ pub fn next_duel(ledger: Ledger) -> Duel? {
       every challenger in 0..ledger.size() {
         if could_matter(ledger, champion, challenger) {
           question_count(ledger, duel)
-            < 16 * ledger.size() * ledger.size()
+            < 8 * ledger.size() * ledger.size()
               * (question_count(ledger, Duel { champion, challenger }) + 1)
         }
       }
@@ -93,7 +96,7 @@ fn open_duels(ledger: Ledger, scores: [Score]) -> List<Duel> {
   duels
 }
 
-// The duel that has had the least attention, if it would be neglected even after one more question.
+// The duel that has been asked least, if it would be neglected even after one more question.
 // Doubts and skips can make its weight so small that a tied pair, which may never close, would
 // otherwise take every question.
 fn neglected_duel(ledger: Ledger, duels: [Duel]) -> Duel? {
@@ -101,24 +104,20 @@ fn neglected_duel(ledger: Ledger, duels: [Duel]) -> Duel? {
 
   claim if result is some(chosen) {
     duels.has(chosen) and every duel in duels {
-      question_count(ledger, chosen) <= 2 * question_count(ledger, duel)
+      question_count(ledger, chosen) <= question_count(ledger, duel)
     }
   } else {
     every a in duels {
       every b in duels {
-        question_count(ledger, a) < 16 * duels.size * (question_count(ledger, b) + 1)
+        question_count(ledger, a) < 8 * duels.size * (question_count(ledger, b) + 1)
       }
     }
   }
 
-  attentions = duels.map(duel => attention(ledger, duel.champion, duel.challenger))
-  least = try attentions.find_min_by(amount => amount)
-  total = attentions.sum(amount => i128(amount))
-  if i128(attentions[least] + 2) * neglect_ratio * duels.size <= total {
-    duels[least]
-  } else {
-    none
-  }
+  counts = duels.map(duel => times_asked(ledger, duel.champion, duel.challenger))
+  least = try counts.find_min_by(count => count)
+  total = counts.sum(count => i128(count))
+  if i128(counts[least] + 1) * neglect_ratio * duels.size <= total { duels[least] } else { none }
 }
 
 // This is 0 for an option that nothing speaks against, which includes one that's untried.
@@ -150,30 +149,21 @@ fn doubt(ledger: Ledger, option: Int, other: Int) -> F64 {
 fn information(ledger: Ledger, champion: Int, challenger: Int) -> F64 {
   require ledger.is_pair(champion, challenger)
 
-  // A pair that mostly goes unanswered is put off for longer each time.
+  // A pair that keeps going unanswered is put off for longer each time.
   tally = ledger.tally(challenger, champion)
-  unanswered = times_asked(ledger, champion, challenger) - tally.answers()
-  reluctance = max(unanswered - tally.answers(), 0)
+  reluctance =
+    max(ledger.misses(champion, challenger).count() - min(tally.answers(), free_misses), 0)
 
-  questions = F64(attention(ledger, champion, challenger)) / 2.0
+  questions = F64(times_asked(ledger, champion, challenger))
   (tally.estimate() / (questions + 1.0)).ln() - F64(reluctance)
 }
 
-// How often a pair is known to have been asked about, by this package or by the caller.
+// A pair's answers, and the misses that still count. Every showing adds to this before it's
+// answered, so that people who ask at once get different pairs.
 fn times_asked(ledger: Ledger, a: Int, b: Int) -> Int {
   require ledger.is_pair(a, b)
 
-  tally = ledger.tally(a, b)
-  max(ledger.showings(a, b), tally.answers() + tally.skips)
-}
-
-// How much a pair has been asked about, in half questions. Every showing has to add to this before
-// it's answered, so that people who ask at once get different pairs. It doesn't add to
-// `times_asked` while the caller's own reports keep the answers ahead of the showings.
-fn attention(ledger: Ledger, a: Int, b: Int) -> Int {
-  require ledger.is_pair(a, b)
-
-  ledger.showings(a, b) + times_asked(ledger, a, b)
+  ledger.tally(a, b).answers() + ledger.misses(a, b).count()
 }
 
 // The claims above are written in terms of these definitions.

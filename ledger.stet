@@ -1,12 +1,19 @@
 // The results for every pair of options. The options that are left are numbered from 0.
 
 import ./bounds { Bounds, Confidence, evidence_needed, lower_bound }
+import ./misses { Misses, no_misses }
 import ./tally { Answer, Tally }
 
 // A chance of being preferred that's less than this far below 0.5 is as good as even.
 pub type Margin = F64 where 0.0 <= it < 0.5, "must be at least 0 and less than 0.5"
 
-type Entry { tally: Tally = Tally {}, showings: Size = 0 }
+// The misses are as they stood in that spell, so that an answer needn't visit every pair to end it.
+type Entry {
+  tally: Tally = Tally {},
+  showings: Size = 0,
+  misses: Misses = no_misses,
+  spell: Size = 0,
+}
 
 // How many options a study began with, and where those that are left stood among them. The bounds
 // and the order of showing go by this, so that a withdrawal changes neither.
@@ -21,12 +28,18 @@ pub fn Start.new(option_count: Size) -> Start {
 // `rows[higher][lower]`, as `lower` sees it.
 pub type Ledger {
   rows: List<List<Entry>>,
+  // The present spell's number. Each answer starts another.
+  spell: Size,
   pub readonly start: Start,
   pub readonly confidence: Confidence,
   pub readonly evidence: F64,
   pub margin: Margin,
 }
   claim every higher, row in @rows { row.size == higher }
+  claim every row in @rows {
+    every entry in row { entry.spell <= @spell }
+  }
+
   claim @start.is_start_of(@rows.size)
 
 pub fn Ledger.new(option_count: Size, confidence: Confidence, margin: Margin) -> Ledger {
@@ -41,6 +54,7 @@ pub fn Ledger.from_start(take start: Start, confidence: Confidence, margin: Marg
 
   Ledger {
     rows: List.filled_by(start.places.size, higher => List.filled(higher, Entry {})),
+    spell: 0,
     evidence: evidence_needed(confidence, start.option_count),
     start,
     confidence,
@@ -75,6 +89,13 @@ pub fn Ledger.showings(self, a: Int, b: Int) -> Size {
   require @is_pair(a, b)
 
   @entry(a, b).showings
+}
+
+pub fn Ledger.misses(self, a: Int, b: Int) -> Misses {
+  require @is_pair(a, b)
+
+  entry = @entry(a, b)
+  if entry.spell == @spell { entry.misses } else { Misses { ..entry.misses, recent: 0 } }
 }
 
 pub fn Ledger.bounds(self, option: Int, other: Int) -> Bounds {
@@ -129,6 +150,24 @@ pub fn Ledger.record(edit self, first: Int, second: Int, answer: Answer) {
   var tally = @tally(first, second)
   tally.add(answer)
   @entry(first, second).tally = if first < second { tally } else { tally.mirrored() }
+  if answer is :skip { @count_miss(first, second) } else { @end_spell(first, second) }
+}
+
+fn Ledger.count_miss(edit self, a: Int, b: Int) {
+  require @is_pair(a, b)
+
+  var misses = @misses(a, b)
+  misses.add()
+  @entry(a, b).misses = misses
+  @entry(a, b).spell = @spell
+}
+
+// The pair is the one that has just been answered.
+fn Ledger.end_spell(edit self, a: Int, b: Int) {
+  require @is_pair(a, b)
+
+  @entry(a, b).misses = no_misses
+  @spell += 1
 }
 
 // Whether `option` is to be shown first, the next time that it's shown with `other`. The options'
@@ -149,6 +188,7 @@ pub fn Ledger.show(edit self, a: Int, b: Int) -> (Int, Int) {
 
   order = if @goes_first(a, b) { (a, b) } else { (b, a) }
   @entry(a, b).showings += 1
+  @count_miss(a, b)
   order
 }
 
@@ -165,10 +205,17 @@ pub fn Ledger.remove(edit self, option: Int) {
 }
 
 // Puts back a pair that was saved. The tally is as `lower` sees it.
-pub fn Ledger.restore(edit self, lower: Int, higher: Int, tally: Tally, showings: Size) {
+pub fn Ledger.restore(
+  edit self,
+  lower: Int,
+  higher: Int,
+  tally: Tally,
+  showings: Size,
+  misses: Misses = no_misses,
+) {
   require 0 <= lower < higher < @size()
 
-  @rows[higher][lower] = Entry { tally, showings }
+  @rows[higher][lower] = Entry { tally, showings, misses, spell: @spell }
 }
 
 fn Ledger.entry(self, a: Int, b: Int) -> edit Entry {

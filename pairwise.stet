@@ -12,6 +12,7 @@ import ./bounds
 import ./choice
 import ./circles { Wins }
 import ./ledger { Ledger }
+import ./misses { Misses }
 import ./proofs/answers
 import ./proofs/counting
 import ./ranking
@@ -22,6 +23,7 @@ pub type Answer = tally.Answer
 pub type Bounds = bounds.Bounds
 pub type Confidence = bounds.Confidence
 pub type Margin = ledger.Margin
+pub type SavedMisses = misses.Misses
 pub type SavedPair = saved.SavedPair
 pub type SavedStart = ledger.Start
 pub type SavedStudy = saved.SavedStudy
@@ -194,7 +196,7 @@ pub fn Study.withdraw(edit self, option: Str) fails Problem {
 // Chooses the two options to show next, or returns none if the study is settled. Each call counts
 // as a showing, so the pair comes the other way round next time, whether or not it's answered.
 pub fn Study.next_pair(edit self) -> Pair? {
-  claim never panics except [Ledger.show]
+  claim never panics except [Ledger.show, Misses.add]
   claim terminates
   claim (result is none) == (old self).is_settled()
   claim if result is none { identical(self, old self) }
@@ -213,7 +215,7 @@ pub fn Study.next_pair(edit self) -> Pair? {
       every b in @options {
         if (old self).could_matter(a, b) {
           (old self).times_asked(pair.first, pair.second)
-            < 16 * @options.size * @options.size * ((old self).times_asked(a, b) + 1)
+            < 8 * @options.size * @options.size * ((old self).times_asked(a, b) + 1)
         }
       }
     }
@@ -238,7 +240,7 @@ pub fn Study.next_pair(edit self) -> Pair? {
 
 // Records what a person said about a pair. Each call counts as another answer.
 pub fn Study.report(edit self, pair: Pair, answer: Answer) fails Problem {
-  claim never panics except [Tally.add]
+  claim never panics except [Tally.add, Misses.add, Ledger.end_spell]
   claim terminates
   claim succeeds == @is_pair(pair.first, pair.second)
   claim if fails { identical(self, old self) }
@@ -608,11 +610,11 @@ pub spec fn Study.could_matter(self, option: Str, other: Str) -> Bool {
     and every rival in @options { @possible_win_count(option) > @confident_win_count(rival) }
 }
 
-// The number of a pair's showings, or of its reports if there are more of those.
+// A pair's answers, and its showings and skips since the last of them. Those of one spell, from any
+// answer in the study to the next, count as one when it's over.
 pub spec fn Study.times_asked(self, option: Str, other: Str) -> Int {
   if @numbers(option, other) returns (a, b) {
-    results = @ledger.tally(a, b)
-    max(@ledger.showings(a, b), results.wins + results.losses + results.ties + results.skips)
+    @ledger.tally(a, b).answers() + @ledger.misses(a, b).count()
   } else {
     0
   }

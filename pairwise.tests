@@ -248,8 +248,11 @@ test "a pair that's mostly answered isn't put off by a few skips" {
 
 test "skipped pairs take turns again once they're under an eighth of the average" {
   var study = study_with("abc", "")
-  for other in ["a", "b"] { study.report_many(other, "c", :skip, 20) }
-  study.report_many("a", "b", :tie, 400)
+  for _ in 0..20 {
+    for other in ["a", "b"] { study.report(pair(other, "c"), :skip) }
+    study.report_many("a", "b", :tie, 20)
+  }
+
   expect study.ask() == "ab"
   study.report_many("a", "b", :tie, 200)
   expect List.filled_by(4, _ => study.ask()) == ["ca", "bc", "ac", "cb"]

@@ -1,8 +1,9 @@
-// The form in which a study is saved. Only the margin and the start have defaults, since older
-// saves have neither. Any other field that's damaged is refused, and isn't read as 0.
+// The form in which a study is saved. Only the margin, the start and the misses have defaults,
+// since older saves lack them. Any other field that's damaged is refused, and isn't read as 0.
 
 import ./bounds { Confidence }
 import ./ledger { Ledger, Margin, Start }
+import ./misses { Misses }
 import ./tally { Tally }
 
 // Many JSON readers round a larger number, and this leaves a restored study room to go on counting.
@@ -18,7 +19,21 @@ pub data SavedStudy {
   pairs: List<List<SavedPair>>,
 }
 
-pub data SavedPair { wins: Size, losses: Size, ties: Size, skips: Size, showings: Size }
+pub data SavedPair {
+  wins: Size,
+  losses: Size,
+  ties: Size,
+  skips: Size,
+  showings: Size,
+  // This is left out if it's what the other counts imply.
+  misses: Misses? = none,
+}
+
+// With no record of when a pair's questions went unanswered, they're all taken to be recent.
+fn implied_misses(tally: Tally, showings: Size) -> Misses {
+  recent = max(showings - tally.answers(), tally.skips)
+  Misses { streak: min(recent, 1), recent }
+}
 
 pub fn start_of(ledger: Ledger) -> Start? {
   if ledger.start == Start.new(ledger.size()) { none } else { ledger.start }
@@ -28,9 +43,18 @@ pub fn pairs_of(ledger: Ledger) -> List<List<SavedPair>> {
   claim are_pairs_of(result, ledger)
 
   List.filled_by(ledger.size(), later => List.filled_by(later, earlier => {
-    Tally { wins, losses, ties, skips } = ledger.tally(earlier, later)
-    SavedPair { wins, losses, ties, skips, showings: ledger.showings(earlier, later) }
+    SavedPair.of(
+      ledger.tally(earlier, later),
+      ledger.showings(earlier, later),
+      ledger.misses(earlier, later),
+    )
   }))
+}
+
+fn SavedPair.of(tally: Tally, showings: Size, misses: Misses) -> SavedPair {
+  Tally { wins, losses, ties, skips } = tally
+  is_implied = misses == implied_misses(tally, showings)
+  SavedPair { wins, losses, ties, skips, showings, misses: if is_implied { none } else { misses } }
 }
 
 // Whether there's exactly one entry for each pair of options.
@@ -81,9 +105,12 @@ pub fn ledger_of(study: SavedStudy) -> Ledger? {
     for earlier, pair in row {
       invariant every a in 0..earlier { row[a].fits() and row[a].is_of(ledger, a, later) }
 
-      SavedPair { wins, losses, ties, skips, showings } = pair
-      if [wins, losses, ties, skips, showings].any(count => count > max_count) { return none }
-      ledger.restore(earlier, later, Tally { wins, losses, ties, skips }, showings)
+      SavedPair { wins, losses, ties, skips, showings, .. } = pair
+      tally = Tally { wins, losses, ties, skips }
+      misses = pair.misses else implied_misses(tally, showings)
+      counts = [wins, losses, ties, skips, showings, misses.streak, misses.recent]
+      if counts.any(count => count > max_count) { return none }
+      ledger.restore(earlier, later, tally, showings, misses)
     }
   }
 
@@ -107,6 +134,11 @@ pub spec fn SavedPair.fits(self) -> Bool {
     and @ties <= 1 << 53
     and @skips <= 1 << 53
     and @showings <= 1 << 53
+    and (if @misses is some(misses) {
+      misses.streak <= 1 << 53 and misses.recent <= 1 << 53
+    } else {
+      true
+    })
 }
 
 pub spec fn are_pairs_of(pairs: [List<SavedPair>], ledger: Ledger) -> Bool {
@@ -120,4 +152,6 @@ spec fn SavedPair.is_of(self, ledger: Ledger, earlier: Int, later: Int) -> Bool 
     and ledger.tally(earlier, later)
       == Tally { wins: @wins, losses: @losses, ties: @ties, skips: @skips }
     and ledger.showings(earlier, later) == @showings
+    and ledger.misses(earlier, later)
+      == (@misses else implied_misses(ledger.tally(earlier, later), @showings))
 }

@@ -6,14 +6,14 @@ test "one listener has an outright winner, another a circle, and a third a tie" 
   expect code == 0
   conclusions = stdout.out.utf8_lossy().lines().filter(line => not line.contains("against"))
   expect conclusions == [
-    "A listener with a favorite: settled after 80 questions",
+    "A listener with a favorite: settled after 77 questions",
     "  Recommended: warm",
     "  Verdict: the outright winner",
-    "A listener who goes in circles: settled after 143 questions",
+    "A listener who goes in circles: settled after 126 questions",
     "  Recommended: bassy",
     "  Verdict: no clear winner, beaten by bright",
     "  Circle: bassy > warm > bright > bassy",
-    "A listener with two favorites: settled after 105 questions",
+    "A listener with two favorites: settled after 93 questions",
     "  Recommended: warm",
     "  Verdict: good enough",
   ]

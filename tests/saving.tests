@@ -75,6 +75,29 @@ test "a study of one option is refused" {
   expect json.try_decode<Study>(`{"options":["warm"],"confidence":0.9,"pairs":[[]]}`) is none
 }
 
+const missed_sample = `{"options":["warm","flat"],"confidence":0.9,"margin":0,"pairs":[[],[`
+  + `{"wins":0,"losses":0,"ties":1,"skips":0,"showings":4,"misses":{"streak":1,"recent":2}}]]}`
+
+test "the saved form with misses stays as it is" {
+  var study = Study.new(["warm", "flat"], confidence: 0.9)
+  for _ in 0..2 { _ = study.next_pair() }
+  study.report(Pair { first: "warm", second: "flat" }, :tie)
+  for _ in 0..2 { _ = study.next_pair() }
+  expect json.encode(study) == missed_sample
+  expect json.encode(json.decode<Study>(missed_sample)) == missed_sample
+}
+
+test "damaged misses are refused" {
+  (good, bad) = each(
+    (`"streak"`, `"steak"`),
+    (`"streak":1`, `"streak":9007199254740993`),
+    (`"recent":2`, `"recent":9007199254740993`),
+    (`"recent":2`, `"recent":-2`),
+  )
+
+  expect json.decode<Study>(missed_sample.replace(good, bad)) fails json.Error { .. }
+}
+
 test "the largest counts can be restored and added to" {
   var study = json.decode<Study>(sample.replace(":1", ":9007199254740992"))
   expect study.outright_winner() == "warm"

@@ -91,3 +91,71 @@ fn by_habit(favorite: Str, habits: [Answer], pair: Pair) -> Answer {
     :tie | :skip => :tie
   }
 }
+
+test "a study that an older version saved while one pair took every question recovers" {
+  var study = json.decode<Study>(
+    `{"options":["a","b","c"],"confidence":0.95,"margin":0,"pairs":[[],`
+      + `[{"wins":0,"losses":0,"ties":0,"skips":0,"showings":334}],`
+      + `[{"wins":0,"losses":0,"ties":500,"skips":0,"showings":833},`
+      + `{"wins":0,"losses":0,"ties":0,"skips":0,"showings":333}]]}`
+  )
+
+  _ = run(edit study, 30, pair => favoring("b", pair))
+  expect study.outright_winner() == "b"
+}
+
+test "an option that stops getting answers is put off, whatever came before" {
+  var study = study_of("abcde"), about_broken = 0
+  _ = run(edit study, each(0, 10, 40), _ => :tie)
+  run_spell(edit study, each(0, 1000), each(Miss.all))
+  broken = each("a", "e")
+  how = each(Miss.all)
+  for _ in 0..60 {
+    pair = study.next_pair() else break
+    if pair.first == broken or pair.second == broken {
+      about_broken += 1
+      miss(edit study, pair, how)
+    } else {
+      study.report(pair, earlier_letter(pair))
+    }
+  }
+
+  expect about_broken <= 20
+}
+
+test "open questions are spread over the pairs, while others are being answered" {
+  var study = study_of("abcde"), open = List<Pair>()
+  run_spell(edit study, each(0, 1000), each(Miss.all))
+  (at_once, most) = each((2, 1), (5, 2), (8, 4))
+  for _ in 0..200 {
+    pair = study.next_pair() else panic("ties settle nothing")
+    expect open.count(other => position(other) == position(pair)) < most
+    open.push(pair)
+    if open.size == at_once { study.report(open.remove(0), :tie) }
+  }
+}
+
+// What always becomes of a question about one pair. It may be followed by the caller's own report
+// on a pair that's already decided, which ends a spell.
+data Habit { missed: Miss?, ends_spell: Bool }
+
+test "no pair takes every question, whichever are answered" (habits: [Habit; 6], spell: Length) {
+  set_time_limit(120s)
+  decided = Pair { first: "c", second: "d" }
+  var study = study_of("abcd")
+  for _ in 0..20 { study.report(decided, :first) }
+  run_spell(edit study, spell, :left)
+
+  // The other five pairs stay open, and each has to go on getting questions.
+  var asked = [0; 5]
+  for _ in 0..5000 {
+    pair = study.next_pair() else panic("ties settle nothing")
+    habit = habits[position(pair)]
+    if habit.missed is some(how) { miss(edit study, pair, how) } else { study.report(pair, :tie) }
+    if habit.ends_spell { study.report(decided, :first) }
+    asked[position(pair)] += 1
+    if asked.all(count => count >= 15) { break }
+  }
+
+  expect asked.all(count => count >= 15)
+}
