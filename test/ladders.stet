@@ -11,6 +11,8 @@ data Audience {
   margin: F64 = 0.0,
   // This many questions go unanswered at the start.
   spell: Int = 0,
+  // The chance that any other question goes unanswered.
+  chance_of_leaving: F64 = 0.0,
 }
 
 fn rung(name: Str) -> Int { name.to_int() else panic("options are named by their rungs") }
@@ -26,6 +28,7 @@ fn answers_needed(audience: Audience, edit rng: Rng) -> Int {
   for _ in 0..audience.spell { _ = study.next_pair() }
   loop {
     pair = study.next_pair() else return answers
+    if rng.chance(audience.chance_of_leaving) { continue }
     study.report(pair, if rng.chance(chance_of_first(pair)) { :first } else { :second })
     answers += 1
   }
@@ -45,4 +48,13 @@ fn check(audience: Audience, most: Int) {
 fn main() {
   usual = median(Audience { option_count: 10, margin: 0.1 })
   check(Audience { option_count: 10, margin: 0.1, spell: 1000 }, usual * 3 / 2)
+
+  // With every question answered, these are a tenth above medians of 412 and 703.
+  for (option_count, most) in [(10, 453), (20, 773)] {
+    check(Audience { option_count }, most)
+    all_answered = median(Audience { option_count })
+    for chance_of_leaving in [0.5, 0.9] {
+      check(Audience { option_count, chance_of_leaving }, all_answered * 3 / 2)
+    }
+  }
 }
