@@ -13,6 +13,21 @@ data Audience {
   spell: Int = 0,
   // The chance that any other question goes unanswered.
   chance_of_leaving: F64 = 0.0,
+  leaves: Period = :throughout,
+  // Whether each of those is reported as a skip.
+  skips: Bool = false,
+}
+
+// When people leave, by the number of answers so far.
+type Period = throughout | early | late | in_turns
+
+fn Period.covers(self, answers: Int) -> Bool {
+  match self {
+    :throughout => true
+    :early => answers < 60
+    :late => answers >= 60
+    :in_turns => answers % 10 == 0
+  }
 }
 
 fn rung(name: Str) -> Int { name.to_int() else panic("options are named by their rungs") }
@@ -28,7 +43,11 @@ fn answers_needed(audience: Audience, edit rng: Rng) -> Int {
   for _ in 0..audience.spell { _ = study.next_pair() }
   loop {
     pair = study.next_pair() else return answers
-    if rng.chance(audience.chance_of_leaving) { continue }
+    if audience.leaves.covers(answers) and rng.chance(audience.chance_of_leaving) {
+      if audience.skips { study.report(pair, :skip) }
+      continue
+    }
+
     study.report(pair, if rng.chance(chance_of_first(pair)) { :first } else { :second })
     answers += 1
   }
@@ -55,6 +74,18 @@ fn main() {
     all_answered = median(Audience { option_count })
     for chance_of_leaving in [0.5, 0.9] {
       check(Audience { option_count, chance_of_leaving }, all_answered * 3 / 2)
+    }
+  }
+
+  // It makes little difference how many questions are missed, when, or in which way.
+  for option_count in [3, 6] {
+    all_answered = median(Audience { option_count })
+    for chance_of_leaving in [0.3, 0.7, 0.95] {
+      for leaves in Period.all {
+        for skips in [false, true] {
+          check(Audience { option_count, chance_of_leaving, leaves, skips }, all_answered * 3 / 2)
+        }
+      }
     }
   }
 }
