@@ -38,8 +38,9 @@ README.md defines the margin, the bar, a level or open pair, and an option that'
 15. Withdrawing an unknown name is refused as an unknown option. Otherwise, withdrawing one of the
     last two is refused as too few options. A refused withdrawal changes nothing.
 16. After a spell of skips or unanswered questions, a study needs about as many answers as if there
-    had been none. A pair that goes on being missed while others are answered is put off, and
-    questions that are open at once are spread over the pairs.
+    had been none, and so it does if questions are dropped at random. A pair that goes on being
+    missed while others are answered is put off, and questions that are open at once are spread over
+    the pairs.
 
 ## Other rules
 - No option can be added once a study starts. Names are compared exactly, and one may be empty.

@@ -138,8 +138,10 @@ are its **misses**. A **spell** runs from one answer in the study to the next, a
 a pair's misses in it count as one. So open questions are spread over the pairs, but a crawler or an
 outage leaves almost no trace.
 
-A pair that keeps being missed while others are answered is put off, but no open pair is dropped. A
-pair **could matter** if it's open, and one of its options has more others that haven't confidently
+A pair that keeps being missed while others are answered is put off. The more often that happens to
+every pair, the less a miss means, so visitors who leave at random cost few answers.
+
+No open pair is dropped. A pair **could matter** if it's open, and one of its options has more others that haven't confidently
 beaten it than any option has confident wins. If one of those falls below about an eighth of their
 average question count, it's asked next.
 

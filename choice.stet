@@ -19,6 +19,10 @@ const neglect_ratio = 8
 // A pair that has had this many answers isn't put off by as many misses.
 const free_misses = 2
 
+// A miss's weight is the answer rate to this power. In simulations, 3 wasted answers after several
+// spells, and 5 was slow to put off an option that's always skipped.
+const patience = 4
+
 pub data Duel { champion: Int, challenger: Int }
 
 // Returns none if the result is settled.
@@ -57,8 +61,9 @@ pub fn next_duel(ledger: Ledger) -> Duel? {
   if neglected_duel(ledger, duels) is some(duel) { return duel }
 
   promises = List.filled_by(ledger.size(), option => promise(ledger, option))
+  miss_weight = answer_rate(ledger).powi(patience)
   duels.max_by(duel => {
-    promises[duel.champion] + information(ledger, duel.champion, duel.challenger)
+    promises[duel.champion] + information(ledger, duel.champion, duel.challenger, miss_weight)
   })
 }
 
@@ -145,17 +150,34 @@ fn doubt(ledger: Ledger, option: Int, other: Int) -> F64 {
   max(losing, tying).clamp(0.0, 1.0)
 }
 
+// About how likely a pair is to be answered in a spell in which it's asked. Each pair counts by its
+// answers, so one that people avoid can't make its own misses look ordinary.
+fn answer_rate(ledger: Ledger) -> F64 {
+  var rates = 1.0, weights = 1.0
+  for a in 0..ledger.size() {
+    for b in 0..a {
+      answers = F64(ledger.tally(a, b).answers())
+      if answers == 0.0 { continue }
+      rates += answers * answers / (answers + F64(ledger.misses(a, b).overcome))
+      weights += answers
+    }
+  }
+
+  rates / weights
+}
+
 // A question tells more the likelier the challenger is to win, and the less it has been asked.
-fn information(ledger: Ledger, champion: Int, challenger: Int) -> F64 {
+fn information(ledger: Ledger, champion: Int, challenger: Int, miss_weight: F64) -> F64 {
   require ledger.is_pair(champion, challenger)
 
-  // A pair that keeps going unanswered is put off for longer each time.
+  // A pair that keeps going unanswered is put off for longer each time. But where that happens to
+  // every pair it's only bad luck, and a miss has little weight.
   tally = ledger.tally(challenger, champion)
-  reluctance =
-    max(ledger.misses(champion, challenger).count() - min(tally.answers(), free_misses), 0)
+  misses = F64(ledger.misses(champion, challenger).count()) * miss_weight
+  reluctance = max(misses - F64(min(tally.answers(), free_misses)), 0.0)
 
   questions = F64(times_asked(ledger, champion, challenger))
-  (tally.estimate() / (questions + 1.0)).ln() - F64(reluctance)
+  (tally.estimate() / (questions + 1.0)).ln() - reluctance
 }
 
 // A pair's answers, and the misses that still count. Every showing adds to this before it's

@@ -166,7 +166,7 @@ fn Ledger.count_miss(edit self, a: Int, b: Int) {
 fn Ledger.end_spell(edit self, a: Int, b: Int) {
   require @is_pair(a, b)
 
-  @entry(a, b).misses = no_misses
+  @entry(a, b).misses.end_streak()
   @spell += 1
 }
 

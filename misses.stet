@@ -9,9 +9,11 @@ pub data Misses {
   streak: Size,
   // Its showings and skips in the present spell.
   recent: Size,
+  // The spells of its earlier streaks, apart from the last of each, which had its answer.
+  overcome: Size,
 }
 
-pub const no_misses = Misses { streak: 0, recent: 0 }
+pub const no_misses = Misses { streak: 0, recent: 0, overcome: 0 }
 
 // The first of the recent ones is already in the streak.
 pub fn Misses.count(self) -> Int { @streak + max(@recent - 1, 0) }
@@ -20,4 +22,9 @@ pub fn Misses.count(self) -> Int { @streak + max(@recent - 1, 0) }
 internal fn Misses.add(edit self) {
   if @recent == 0 { @streak += 1 }
   @recent += 1
+}
+
+// Counts an answer about the pair.
+internal fn Misses.end_streak(edit self) {
+  self = Misses { ..no_misses, overcome: @overcome + max(@streak - 1, 0) }
 }

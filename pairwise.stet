@@ -240,7 +240,7 @@ pub fn Study.next_pair(edit self) -> Pair? {
 
 // Records what a person said about a pair. Each call counts as another answer.
 pub fn Study.report(edit self, pair: Pair, answer: Answer) fails Problem {
-  claim never panics except [Tally.add, Misses.add, Ledger.end_spell]
+  claim never panics except [Tally.add, Misses.add, Misses.end_streak, Ledger.end_spell]
   claim terminates
   claim succeeds == @is_pair(pair.first, pair.second)
   claim if fails { identical(self, old self) }

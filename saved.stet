@@ -32,7 +32,7 @@ pub data SavedPair {
 // With no record of when a pair's questions went unanswered, they're all taken to be recent.
 fn implied_misses(tally: Tally, showings: Size) -> Misses {
   recent = max(showings - tally.answers(), tally.skips)
-  Misses { streak: min(recent, 1), recent }
+  Misses { streak: min(recent, 1), recent, overcome: 0 }
 }
 
 pub fn start_of(ledger: Ledger) -> Start? {
@@ -108,7 +108,7 @@ pub fn ledger_of(study: SavedStudy) -> Ledger? {
       SavedPair { wins, losses, ties, skips, showings, .. } = pair
       tally = Tally { wins, losses, ties, skips }
       misses = pair.misses else implied_misses(tally, showings)
-      counts = [wins, losses, ties, skips, showings, misses.streak, misses.recent]
+      counts = [wins, losses, ties, skips, showings, misses.streak, misses.recent, misses.overcome]
       if counts.any(count => count > max_count) { return none }
       ledger.restore(earlier, later, tally, showings, misses)
     }
@@ -135,7 +135,7 @@ pub spec fn SavedPair.fits(self) -> Bool {
     and @skips <= 1 << 53
     and @showings <= 1 << 53
     and (if @misses is some(misses) {
-      misses.streak <= 1 << 53 and misses.recent <= 1 << 53
+      misses.streak <= 1 << 53 and misses.recent <= 1 << 53 and misses.overcome <= 1 << 53
     } else {
       true
     })

@@ -76,7 +76,8 @@ test "a study of one option is refused" {
 }
 
 const missed_sample = `{"options":["warm","flat"],"confidence":0.9,"margin":0,"pairs":[[],[`
-  + `{"wins":0,"losses":0,"ties":1,"skips":0,"showings":4,"misses":{"streak":1,"recent":2}}]]}`
+  + `{"wins":0,"losses":0,"ties":1,"skips":0,"showings":4,`
+  + `"misses":{"streak":1,"recent":2,"overcome":0}}]]}`
 
 test "the saved form with misses stays as it is" {
   var study = Study.new(["warm", "flat"], confidence: 0.9)
@@ -93,6 +94,7 @@ test "damaged misses are refused" {
     (`"streak":1`, `"streak":9007199254740993`),
     (`"recent":2`, `"recent":9007199254740993`),
     (`"recent":2`, `"recent":-2`),
+    (`"overcome":0`, `"overcome":9007199254740993`),
   )
 
   expect json.decode<Study>(missed_sample.replace(good, bad)) fails json.Error { .. }

@@ -123,6 +123,18 @@ test "an option that stops getting answers is put off, whatever came before" {
   expect about_broken <= 20
 }
 
+test "an option that's mostly skipped gets less than an even share of the questions" {
+  var study = study_of("abcde"), about_e = 0
+  one_in = each(5, 10)
+  _ = run(edit study, 60, pair => {
+    if pair.first != "e" and pair.second != "e" { return earlier_letter(pair) }
+    about_e += 1
+    if about_e % one_in == 0 { earlier_letter(pair) } else { :skip }
+  })
+
+  expect about_e < 24  // It's in four of the ten pairs.
+}
+
 test "open questions are spread over the pairs, while others are being answered" {
   var study = study_of("abcde"), open = List<Pair>()
   run_spell(edit study, each(0, 1000), each(Miss.all))
