@@ -581,6 +581,11 @@ pub spec fn Study.goes_first(self, option: Str, other: Str) -> Bool {
   @numbers(option, other) returns (a, b) and @ledger.goes_first(a, b)
 }
 
+// Whether the study has a record of `next_pair` returning these two options.
+pub spec fn Study.has_handed_out(self, option: Str, other: Str) -> Bool {
+  @numbers(option, other) returns (a, b) and @ledger.showings(a, b) > 0
+}
+
 pub spec fn Study.win_count(self, option: Str) -> Int {
   @options.count(other => @beats(option, other))
 }

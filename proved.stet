@@ -214,6 +214,39 @@ pub fn order_alternates(edit study: Study, steps: [Step]) -> Bool {
   true
 }
 
+// The same for a caller that draws each question from a copy, and keeps only the reports. It
+// reports on the pair once for each time that it shows it.
+pub fn order_alternates_on_copies(edit study: Study, answer: Answer, steps: [Step]) -> Bool {
+  proved require every a in study.options {
+    every b in study.options { not study.has_handed_out(a, b) }
+  }
+
+  claim result
+
+  shown = peek(copy study) else return true
+  reversed = Pair { first: shown.second, second: shown.first }
+  study.report(shown, answer) catch _ { return false }
+  for step in steps {
+    invariant not study.goes_first(shown.first, shown.second)
+
+    match step {
+      :report(pair, given) => if pair != shown and pair != reversed {
+        study.report(pair, given) catch _ { continue }
+      }
+      :set_margin(margin) => study.set_margin(margin) catch _ { continue }
+      :withdraw(option) => study.withdraw(option) catch _ { continue }
+      :ask => if peek(copy study) is some(pair) {
+        if pair == shown { return false }
+        if pair == reversed { return true }
+      }
+    }
+  }
+
+  true
+}
+
+fn peek(take study: Study) -> Pair? { study.next_pair() }
+
 // Withdraws an option, and takes the steps. Whatever they are, no question has it, no report about
 // it is taken, and it's never one of the options again.
 pub fn withdrawal_is_for_good(edit study: Study, gone: Str, steps: [Step]) -> Bool {
