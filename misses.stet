@@ -26,5 +26,6 @@ internal fn Misses.add(edit self) {
 
 // Counts an answer about the pair.
 internal fn Misses.end_streak(edit self) {
-  self = Misses { ..no_misses, overcome: @overcome + max(@streak - 1, 0) }
+  overcome = Size.of(@overcome + max(@streak - 1, 0)) else panic("no count reaches 2^56")
+  self = Misses { ..no_misses, overcome }
 }
