@@ -15,7 +15,9 @@ README.md defines the margin, the bar, a level or open pair, and an option that'
    so no bound or conclusion. A refused report changes nothing.
 3. An option is called the outright winner only when it confidently beats every other, and it's then
    the recommended one.
-4. `next_pair` never returns a pair in the same order twice running, even across a withdrawal.
+4. A study never hands out a pair in the same order twice running, whatever is reported or withdrawn
+   in between. Until it has a record of handing a pair out, each report on that pair moves its order
+   on, so that it alternates too for a caller who saves only after a report.
 5. No option beats more others than the recommended one does.
 6. Every circle that's shown is real, and if every option is confidently beaten, a circle is shown.
 7. Nobody is asked about a pair that's already decided or level, and there's a question to ask until
@@ -63,8 +65,11 @@ README.md defines the margin, the bar, a level or open pair, and an option that'
 - A showing takes its turn in the alternation even if it's skipped or never answered. So if every
   other showing of a pair goes unanswered, all its answers come from one order, and someone who
   always picks the first side makes a false outright winner in 10 answers.
-- Only `next_pair` moves a pair's order on, so after the caller shows and reports (a, b), it may
-  return (a, b). Each option starts first in about half of the pairs that the study began with.
+- The order that a report gives makes no difference to the next one, so after the caller shows and
+  reports (a, b), `next_pair` may return (a, b). Each option starts first in about half of the pairs
+  that the study began with.
+- A saved pair's "showings" is one too high if it had an odd number of reports before it was first
+  handed out. That's how it keeps its order.
 - A report isn't matched to a question, so one that's sent twice counts twice.
 - A pair that's decided counts the same toward the choice of questions, however narrow the win.
 - A settled study still takes reports, and they, a smaller margin or a withdrawal can unsettle it.

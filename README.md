@@ -57,8 +57,19 @@ a listener whose preferences run in a circle.
 | `bounds(a, b)` | Bounds on the chance that a is preferred to b, with a tie counting as half. |
 
 A call fails with a `Problem` if a name is unknown or repeated, there are too few, or a margin isn't
-from 0 up to but not including 0.5. To keep a study between sessions, use `json.encode(study)` and
-`json.decode<Study>(text)`.
+from 0 up to but not including 0.5.
+
+## Saving a study
+To keep a study between sessions, use `json.encode(study)` and `json.decode<Study>(text)`.
+
+A study can't know what was really seen, or by whom. So **save after asking too, and ask once for
+each showing.** Otherwise people may see one order more than the other, and a liking for the first
+side looks like a preference.
+- Drawing every question twice, as a page that's rendered twice does, can make a false winner, with
+  any number of options.
+- If you only ever save after a report, the reports alternate each pair's order. But everyone who
+  asks between two reports gets the same question, in the same order. And once a save records that
+  a pair was handed out, only asking moves its order on.
 
 ## Withdrawing an option
 If an option turns out to be broken, withdraw it. You can at any time, so long as two are left.
@@ -199,6 +210,8 @@ Two gaps apply to all of these rules:
 - `next_pair` only returns an open pair, and returns none exactly when the study is settled.
 - Each time that `next_pair` returns the same two options, they're the other way round, whatever
   was asked, reported or withdrawn in between, and whatever margins were set.
+- So they are if every question is drawn from a copy, and the study gets one report for each. A report
+  moves its own pair's order on until that pair is first handed out, and no order after that.
 - No pair is asked about without limit while one that could matter waits. What's proved is a loose
   limit on the study's own counts: with n options, if a pair that could matter has a question count
   of k, `next_pair` returns one whose count is under 8n²(k + 1). That a question is

@@ -84,7 +84,8 @@ pub fn Ledger.tally(self, option: Int, other: Int) -> Tally {
   if option < other { tally } else { tally.mirrored() }
 }
 
-// How many times the pair has been handed out, in either order.
+// How many times the pair has been handed out, in either order. It's one more if the first of those
+// came after an odd number of reports.
 pub fn Ledger.showings(self, a: Int, b: Int) -> Size {
   require @is_pair(a, b)
 
@@ -175,9 +176,18 @@ fn Ledger.end_spell(edit self, a: Int, b: Int) {
 pub fn Ledger.goes_first(self, option: Int, other: Int) -> Bool {
   require @is_pair(option, other)
 
-  is_lowers_turn =
-    (@start.places[option] + @start.places[other] + @showings(option, other)) % 2 == 1
+  is_lowers_turn = (@start.places[option] + @start.places[other] + @turns(option, other)) % 2 == 1
   is_lowers_turn == (option < other)
+}
+
+// This is odd if a pair's order is the reverse of the one that it started in. Until it's first
+// handed out, it goes by the reports, since the caller may draw its questions from copies that
+// aren't saved.
+fn Ledger.turns(self, a: Int, b: Int) -> Size {
+  require @is_pair(a, b)
+
+  Entry { tally, showings, .. } = @entry(a, b)
+  if showings > 0 { showings } else { (tally.answers() + tally.skips) % 2 }
 }
 
 // Counts a showing of two options, and returns them in the order to show them.
@@ -187,6 +197,7 @@ pub fn Ledger.show(edit self, a: Int, b: Int) -> (Int, Int) {
   claim @size() == (old self).size() and @is_pair(result.0, result.1)
 
   order = if @goes_first(a, b) { (a, b) } else { (b, a) }
+  @entry(a, b).showings = @turns(a, b)
   @entry(a, b).showings += 1
   @count_miss(a, b)
   order

@@ -94,7 +94,9 @@ pub fn Study.new(
 
   claim if succeeds {
     every a in result.options {
-      every b in result.options { a == b or result.tally(a, b) == Tally {} }
+      every b in result.options {
+        a == b or (result.tally(a, b) == Tally {} and not result.has_handed_out(a, b))
+      }
     }
   }
 
@@ -143,6 +145,7 @@ pub fn Study.set_margin(edit self, margin: F64) fails Problem {
         @tally(a, b) == (old self).tally(a, b)
           and @times_asked(a, b) == (old self).times_asked(a, b)
           and @goes_first(a, b) == (old self).goes_first(a, b)
+          and @has_handed_out(a, b) == (old self).has_handed_out(a, b)
       }
     }
   }
@@ -183,6 +186,7 @@ pub fn Study.withdraw(edit self, option: Str) fails Problem {
           and identical(@bounds(a, b), before.bounds(a, b))
           and @times_asked(a, b) == before.times_asked(a, b)
           and @goes_first(a, b) == before.goes_first(a, b)
+          and @has_handed_out(a, b) == before.has_handed_out(a, b)
       }
     }
   }
@@ -228,6 +232,7 @@ pub fn Study.next_pair(edit self) -> Pair? {
         is_shown = result is some(pair) and pair.is_of(a, b)
         @tally(a, b) == (old self).tally(a, b)
           and (@goes_first(a, b) != (old self).goes_first(a, b)) == is_shown
+          and @has_handed_out(a, b) == (is_shown or (old self).has_handed_out(a, b))
       }
     }
   }
@@ -238,7 +243,8 @@ pub fn Study.next_pair(edit self) -> Pair? {
   Pair { first: @options[first], second: @options[second] }
 }
 
-// Records what a person said about a pair. Each call counts as another answer.
+// Records what a person said about a pair. Each call counts as another answer. Until the study has
+// handed that pair out, each call also moves its order on.
 pub fn Study.report(edit self, pair: Pair, answer: Answer) fails Problem {
   claim never panics except [Tally.add, Misses.add, Misses.end_streak, Ledger.end_spell]
   claim terminates
@@ -265,8 +271,13 @@ pub fn Study.report(edit self, pair: Pair, answer: Answer) fails Problem {
     }
   }
 
+  // It moves its own pair's order on, but only until that pair is first handed out.
   claim every a in @options {
-    every b in @options { @goes_first(a, b) == (old self).goes_first(a, b) }
+    every b in @options {
+      is_moved = succeeds and pair.is_of(a, b) and not (old self).has_handed_out(a, b)
+      (@goes_first(a, b) != (old self).goes_first(a, b)) == is_moved
+        and @has_handed_out(a, b) == (old self).has_handed_out(a, b)
+    }
   }
 
   (first, second) = @numbers(pair.first, pair.second)

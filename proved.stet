@@ -146,7 +146,8 @@ pub proof fn restoring_loses_nothing(study: Study, restored: Study) {
     every b in study.options {
       a == b
         or (restored.tally(a, b) == study.tally(a, b)
-          and restored.goes_first(a, b) == study.goes_first(a, b))
+          and restored.goes_first(a, b) == study.goes_first(a, b)
+          and restored.has_handed_out(a, b) == study.has_handed_out(a, b))
     }
   }
 }
@@ -199,6 +200,8 @@ pub fn order_alternates(edit study: Study, steps: [Step]) -> Bool {
   shown = study.next_pair() else return true
   for step in steps {
     invariant not study.goes_first(shown.first, shown.second)
+    invariant study.has_handed_out(shown.first, shown.second)
+      or not study.is_pair(shown.first, shown.second)
 
     match step {
       :report(pair, answer) => study.report(pair, answer) catch _ { continue }

@@ -28,6 +28,20 @@ test "saving only after a report makes no winner or circle for someone who picks
   }
 }
 
+test "a pair's order goes on alternating when the caller starts to save after asking" {
+  var study = Study.new(["a", "b"]), last_shown: Pair? = none
+  unsaved = each(0..4)
+  answer = each(Answer.all)
+  for at in 0..8 {
+    pair = (if at < unsaved { peek(study) } else { study.next_pair() })
+      else panic("it's too soon to settle")
+    expect pair != last_shown
+    last_shown = pair
+    study.report(pair, answer)
+    study = restored(study)
+  }
+}
+
 test "once a pair has been handed out, no reports change its next order" (
   reports: [(Bool, Answer)],
 ) {
