@@ -43,6 +43,7 @@ README.md defines the margin, the bar, a level or open pair, and an option that'
     had been none, and so it does if questions are dropped at random. A pair that goes on being
     missed while others are answered is put off, and questions that are open at once are spread over
     the pairs.
+17. Loaded as README.md shows, a save with an unknown field is refused.
 
 ## Other rules
 - No option can be added once a study starts. Names are compared exactly, and one may be empty.

@@ -60,7 +60,12 @@ A call fails with a `Problem` if a name is unknown or repeated, there are too fe
 from 0 up to but not including 0.5.
 
 ## Saving a study
-To keep a study between sessions, use `json.encode(study)` and `json.decode<Study>(text)`.
+To keep a study between sessions, use `json.encode(study)` and `json.decode_strict<Study>(text)`,
+which refuses a save with an unknown field. Read your own data strictly too, if it holds a study.
+Plain `json.decode` skips a misspelled field, which can make a false winner.
+
+A save whose "start" is missing or null can't be told from an old save, so it loads. If options had
+been withdrawn, its bounds are then too narrow, which can also make a false winner.
 
 A study can't know what was really seen, or by whom. So **save after asking too, and ask once for
 each showing.** Otherwise people may see one order more than the other, and a liking for the first
@@ -251,8 +256,8 @@ Two gaps apply to all of these rules:
   that are open at once are spread over the pairs, whatever was reported before.
 - That a study carries on from its JSON as it would have, with the same bounds and questions, and
   that malformed JSON is refused, and quickly if it names many options but leaves out their pairs.
-  That includes refusing a save with a bad margin, and reading one from before there were margins or
-  withdrawals.
+  That includes refusing a save with a bad margin or an unknown field, and reading one from before
+  there were margins or withdrawals.
 
 ## Can it panic?
 A confidence that isn't strictly between 0 and 1 is a caller's mistake, and is checked at run time

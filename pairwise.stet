@@ -512,7 +512,8 @@ fn Study.numbers(self, option: Str, other: Str) -> (Int, Int) fails Problem {
   (a, b)
 }
 
-// A study can be saved by itself, or as a field of the caller's own type.
+// A study can be saved by itself, or as a field of the caller's own type. Read it with
+// `json.decode_strict`, since `json.decode` would take a misspelled field for one that's left out.
 pub Study is Json { is_saved = true }
 
 pub Study is StandIn {

@@ -6,6 +6,11 @@ import pairwise { Study }
 // Comparing each of these with every other takes over a minute, and reading them a moment.
 const option_count = 400_000
 
+fn loads_strictly(text: Str) -> Bool {
+  _ = json.decode_strict<Study>(text) catch _ { return false }
+  true
+}
+
 fn main() {
   names = List.filled_by(option_count, number => "\"{number.zero_pad(6)}\"").join(",")
 
@@ -15,7 +20,10 @@ fn main() {
     text = `{"options":[` + names + `],"confidence":0.9,"pairs":[` + rows + "]}"
 
     start = Clock.monotonic()
-    if json.try_decode<Study>(text) is not none { panic("expected {row_count} rows to be refused") }
+    if loads_strictly(text) or json.try_decode<Study>(text) is not none {
+      panic("expected {row_count} rows to be refused")
+    }
+
     if Clock.monotonic() - start > 10s { panic("expected {row_count} rows to take under 10 s") }
   }
 }

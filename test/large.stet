@@ -50,7 +50,7 @@ fn main() {
 
   // Without 0, the rest are a chain. Withdrawing the earliest option moves the most pairs.
   study.withdraw("0")
-  study = json.decode<Study>(json.encode(study))
+  study = json.decode_strict<Study>(json.encode(study))
   check(study.options.size == option_count - 1, "one option fewer")
   check(study.circles().is_empty() and study.next_pair() is not none, "a question, and no circle")
   for option in 1..option_count - 2 { study.withdraw("{option}") }

@@ -14,26 +14,26 @@ test "the saved form stays as it is" {
   }
 
   expect json.encode(study) == sample
-  var restored = json.decode<Study>(sample)
+  var restored = json.decode_strict<Study>(sample)
   expect restored.next_pair() == Pair { first: "flat", second: "warm" }
 }
 
 test "a save from before there were margins has a margin of 0, and can be given one" {
-  var study = json.decode<Study>(
+  var study = json.decode_strict<Study>(
     `{"options":["a","b"],"confidence":0.95,"pairs":[[],[`
       + `{"wins":2,"losses":0,"ties":0,"skips":0,"showings":2}]]}`
   )
 
   expect study.margin() == 0.0 and study.tally("a", "b") == Tally { wins: 2 }
   study.set_margin(0.1)
-  expect json.decode<Study>(json.encode(study)).margin() == 0.1
+  expect json.decode_strict<Study>(json.encode(study)).margin() == 0.1
 }
 
 test "a study that's saved at every step goes the same way as one that isn't" (answers: [Answer?]) {
   var kept = Study.new(["a", "b", "c", "d"], confidence: 0.6, margin: each(0.0, 0.45))
   var restored = copy kept
   for answer in answers {
-    restored = json.decode<Study>(json.encode(restored))
+    restored = json.decode_strict<Study>(json.encode(restored))
     pair = kept.next_pair()
     expect restored.next_pair() == pair
     if pair is some(shown) and answer is some(given) {
@@ -85,7 +85,7 @@ test "the saved form with misses stays as it is" {
   study.report(Pair { first: "warm", second: "flat" }, :tie)
   for _ in 0..2 { _ = study.next_pair() }
   expect json.encode(study) == missed_sample
-  expect json.encode(json.decode<Study>(missed_sample)) == missed_sample
+  expect json.encode(json.decode_strict<Study>(missed_sample)) == missed_sample
 }
 
 test "damaged misses are refused" {
@@ -101,7 +101,7 @@ test "damaged misses are refused" {
 }
 
 test "the largest counts can be restored and added to" {
-  var study = json.decode<Study>(sample.replace(":1", ":9007199254740992"))
+  var study = json.decode_strict<Study>(sample.replace(":1", ":9007199254740992"))
   expect study.outright_winner() == "warm"
   study.report(Pair { first: "warm", second: "flat" }, :first)
   expect study.tally("warm", "flat").wins == 9_007_199_254_740_993
@@ -113,7 +113,7 @@ test "a save from before there were withdrawals loads, and can have one" {
     + `[{"wins":0,"losses":0,"ties":0,"skips":0,"showings":0},`
     + `{"wins":2,"losses":1,"ties":0,"skips":0,"showings":3}]]}`
 
-  var study = json.decode<Study>(text)
+  var study = json.decode_strict<Study>(text)
   expect json.encode(study) == text
   study.withdraw("a")
   expect study.tally("b", "c") == Tally { wins: 2, losses: 1 } and study.recommendation() == "b"
@@ -129,7 +129,24 @@ test "the saved form after a withdrawal stays as it is" {
   study.report(Pair { first: "warm", second: "flat" }, :tie)
   study.withdraw("loud")
   expect json.encode(study) == withdrawn_sample
-  expect json.encode(json.decode<Study>(withdrawn_sample)) == withdrawn_sample
+  expect json.encode(json.decode_strict<Study>(withdrawn_sample)) == withdrawn_sample
+}
+
+test "a save with an unknown field is refused, wherever it is" {
+  text = each(sample, withdrawn_sample, missed_sample)
+  expect json.encode(json.decode_strict<Study>(text)) == text
+  for at, byte in text.bytes {
+    damage = if byte == '{' {
+      `"extra":0,`
+    } else if text.bytes[at + 1..].starts_with(`":`) {
+      "x"
+    } else {
+      continue
+    }
+
+    damaged = text[..at + 1] + damage + text[at + 1..]
+    expect json.decode_strict<Study>(damaged) fails json.Error { .. }
+  }
 }
 
 test "a damaged start is refused" {
