@@ -103,6 +103,15 @@ test "strength is the estimated chance, and not the number of wins, the lead or 
   expect recommended_with(stronger, weaker) == "b"
 }
 
+test "an exact draw goes to the earlier option" {
+  // The estimated chances of a and of b each add up to 13/12.
+  letters = each("abc", "bac")
+  var study = study_with(letters, "ba ba ab ac", wins: 1)
+  study.report(pair("a", "b"), :tie)
+  expect study.recommendation() == letters[..1]
+  expect study.standings().map(row => row.option).join("") == letters
+}
+
 test "a heavy loss costs more strength than a narrow one" {
   // Each option beats one other. Both a and b have won 3 to 0, but a has lost by more.
   var study = study_with("abcd", "ac bd", wins: 3)
