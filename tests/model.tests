@@ -179,13 +179,21 @@ fn row_for(study: Study, a: Str) -> Standing {
   }
 }
 
-fn strength(study: Study, a: Str) -> F64 {
-  var total = 0.0
-  for b in study.options {
-    if a != b { total += study.tally(a, b).estimate() }
+// The sum of an option's estimated chances, as an exact multiple of a fraction that divides them
+// all.
+fn strength(study: Study, a: Str) -> Int {
+  var whole = 1
+  for x in study.options {
+    for y in study.options.filter(y => y < x) {
+      parts = 2 * (study.tally(x, y).answers() + 2)
+      whole = whole / whole.gcd(parts) * parts
+    }
   }
 
-  total
+  study.options.filter(b => b != a).sum(b => {
+    tally = study.tally(a, b)
+    (2 * (tally.wins + 1) + tally.ties) * (whole / (2 * (tally.answers() + 2)))
+  })
 }
 
 fn check_standings(study: Study) {
@@ -314,4 +322,47 @@ test "a study agrees with the model after each withdrawal" (results: [Result; 15
 
     check(study)
   }
+}
+
+type Few = Int where 0 <= it <= 3
+
+// A pair's wins, losses and ties.
+type Record = (Few, Few, Few)
+
+fn add_record(edit study: Study, a: Int, b: Int, record: Record) {
+  pair = Pair { first: names[a], second: names[b] }
+  for _ in 0..record.0 { study.report(pair, :first) }
+  for _ in 0..record.1 { study.report(pair, :second) }
+  for _ in 0..record.2 { study.report(pair, :tie) }
+}
+
+test "every study of three options with a few answers is ranked by its exact sums" {
+  set_time_limit(120s)
+  var records = List<Record>()
+  for code in 0..18 { records.push((code % 3, code / 3 % 3, code / 9)) }
+  for ab in records {
+    for ac in records {
+      for bc in records {
+        var study = Study.new(names[..3])
+        for (a, b, record) in [(0, 1, ab), (0, 2, ac), (1, 2, bc)] {
+          add_record(edit study, a, b, record)
+        }
+
+        check_standings(study)
+      }
+    }
+  }
+}
+
+test "options with equal records are ranked in the order that they're listed" (
+  records: [Record; 2],
+) {
+  // In a ring, each has the same results against its neighbors, and against those two places away.
+  var study = Study.new(names[..5])
+  for a in 0..5 {
+    for at, record in records { add_record(edit study, a, (a + at + 1) % 5, record) }
+  }
+
+  expect study.standings().map(row => row.option) == study.options
+  expect study.recommendation() == "a"
 }
