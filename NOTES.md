@@ -44,6 +44,8 @@ README.md defines the margin, the bar, a level or open pair, and an option that'
     missed while others are answered is put off, and questions that are open at once are spread over
     the pairs.
 17. Loaded as README.md shows, a save with an unknown field is refused.
+18. Of options with equal records, the earlier one is ranked first. So it is if they have as many
+    wins and confident wins, and their estimated chances add up to the same.
 
 ## Other rules
 - No option can be added once a study starts. Names are compared exactly, and one may be empty.

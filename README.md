@@ -189,8 +189,9 @@ Two gaps apply to all of these rules:
   the recommended option, the study is settled, and no circle is shown.
 - No option beats more others than the recommended one does. A draw goes to the one with more
   confident wins, then to the one whose estimated chances against the others add up to more, and
-  then to the earlier one. Between equal records, rounding may pick the later option. The formula
-  for an estimated chance is only tested.
+  then to the earlier one. Sums less than a billionth apart may count as equal. That's proved of
+  sums whose terms are rounded to about 20 places. The formula for an estimated chance, and that
+  this rounding never splits an exact draw, are only tested.
 - Every circle that's shown has three or more different options, each confidently beating the next
   and the last beating the first. If every option is confidently beaten, a circle is shown. If the
   recommended option isn't confidently beaten, no circle is shown.

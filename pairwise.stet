@@ -320,12 +320,12 @@ pub fn Study.recommendation(self) -> Text {
     }
   }
 
-  // If that's a draw too, none is stronger, and none that's as strong comes earlier.
+  // If that's a draw too, none is clearly stronger, and none that may be as strong comes earlier.
   claim every at, option in @options {
     if @win_count(option) == @win_count(result)
         and @confident_win_count(option) == @confident_win_count(result) {
-      not (@strength(option) > @strength(result))
-        and (@strength(option) != @strength(result) or @options[..at + 1].has(result))
+      not @is_clearly_stronger(option, result)
+        and (not @may_be_as_strong(option, result) or @options[..at + 1].has(result))
     }
   }
 
@@ -637,10 +637,21 @@ pub spec fn Study.times_asked(self, option: Str, other: Str) -> Int {
   }
 }
 
-// The sum of an option's estimated chances against the others.
-pub spec fn Study.strength(self, option: Str) -> F64 {
-  at = @options.find(option) else return 0.0
+// The sum of an option's estimated chances against the others, each rounded down to a whole number
+// of 2^-68.
+pub spec fn Study.strength(self, option: Str) -> Int {
+  at = @options.find(option) else return 0
   ranking.strength_among(@ledger, at, @options.size)
+}
+
+// Whether a's sum is above b's by more than 2^-49 for each option in the study.
+pub spec fn Study.is_clearly_stronger(self, a: Str, b: Str) -> Bool {
+  @strength(a) > @strength(b) + @options.size * (1 << 19)
+}
+
+// Whether a's sum is at most 2^-49 below b's.
+pub spec fn Study.may_be_as_strong(self, a: Str, b: Str) -> Bool {
+  @strength(a) >= @strength(b) - (1 << 19)
 }
 
 // Whether `a` would be recommended ahead of `b`.
@@ -651,8 +662,8 @@ pub spec fn Study.goes_before(self, a: Str, b: Str) -> Bool {
   }
 
   @numbers(a, b) returns (first, second)
-    and not (@strength(b) > @strength(a))
-    and (@strength(b) != @strength(a) or first < second)
+    and not @is_clearly_stronger(b, a)
+    and (not @may_be_as_strong(b, a) or first < second)
 }
 
 // Whether all that a row says of its option is true.

@@ -112,6 +112,13 @@ test "an exact draw goes to the earlier option" {
   expect study.standings().map(row => row.option).join("") == letters
 }
 
+test "sums that are over a billionth apart aren't a draw" {
+  // The estimated chances are 1 - 1/30,000 and 1 - 1/30,001.
+  (weaker, stronger) = (Tally { wins: 29_998 }, Tally { wins: 29_999 })
+  expect recommended_with(weaker, stronger) == "c"
+  expect recommended_with(stronger, weaker) == "b"
+}
+
 test "a heavy loss costs more strength than a narrow one" {
   // Each option beats one other. Both a and b have won 3 to 0, but a has lost by more.
   var study = study_with("abcd", "ac bd", wins: 3)

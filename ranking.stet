@@ -4,6 +4,17 @@
 part proofs/ranking
 
 import ./ledger { Ledger }
+import ./tally { Tally }
+
+// Chances are added up as whole numbers of 2^-68, so that the order of adding makes no difference.
+const certainty: i128 = 1 << 68
+
+// Each chance is rounded down by less than 1, so sums this close may be equal. With up to 2^19
+// options, which is more than fit in memory, that covers all their rounding, and such a step from
+// each option to the next comes to less than a billionth.
+const rounding: i128 = 1 << 19
+
+type Strength = i128 where 0 <= it <= 1 << 124
 
 // How one option stands against all the others.
 pub data Score {
@@ -12,7 +23,7 @@ pub data Score {
   // The others that haven't confidently beaten it, which is the most that it can hope to beat.
   possible_wins: Int,
   // The sum of its estimated chances against the others.
-  strength: F64,
+  strength: Strength,
 }
 
 pub fn scores(ledger: Ledger) -> List<Score> {
@@ -27,9 +38,9 @@ fn score_of(ledger: Ledger, option: Int) -> Score {
 
   claim is_score_of(ledger, option, result)
 
-  var score = Score { wins: 0, confident_wins: 0, possible_wins: 0, strength: 0.0 }
+  var score = Score { wins: 0, confident_wins: 0, possible_wins: 0, strength: 0 }
   for other in 0..ledger.size() {
-    invariant identical(score.strength, strength_among(ledger, option, other))
+    invariant score.strength == strength_among(ledger, option, other) <= other * certainty
     invariant 0 <= score.confident_wins <= score.wins <= score.possible_wins
     invariant score.possible_wins <= other - Int(option < other)
     invariant if any done in 0..other { ledger.is_open(option, done) } {
@@ -40,14 +51,21 @@ fn score_of(ledger: Ledger, option: Int) -> Score {
     if ledger.beats(option, other) { score.wins += 1 }
     if ledger.confidently_beats(option, other) { score.confident_wins += 1 }
     if not ledger.confidently_beats(other, option) { score.possible_wins += 1 }
-    score.strength += ledger.tally(option, other).estimate()
+    score.strength += whole_estimate(ledger.tally(option, other))
   }
 
   score
 }
 
+// This is `tally.estimate()`, as a part of `certainty`.
+fn whole_estimate(tally: Tally) -> i128 {
+  claim 0 <= result <= certainty
+
+  i128(2 * (tally.wins + 1) + tally.ties) * (certainty / 2) / (tally.answers() + 2)
+}
+
 // The option that beats the most others. A draw goes to the one with more confident wins, then to
-// the stronger one, and then to the earlier one.
+// one that's stronger by more than rounding, and then to the earlier one.
 pub fn leader(scores: [Score]) -> Int {
   require not scores.is_empty()
 
@@ -58,14 +76,29 @@ pub fn leader(scores: [Score]) -> Int {
 
   claim every option, score in scores {
     if (score.wins, score.confident_wins) == (scores[result].wins, scores[result].confident_wins) {
-      not (score.strength > scores[result].strength)
-        and (score.strength != scores[result].strength or result <= option)
+      score.strength <= scores[result].strength + scores.size * rounding
+        and (result <= option or score.strength + rounding < scores[result].strength)
     }
   }
 
-  var best = 0
-  for option, score in scores {
-    if score.outranks(scores[best]) { best = option }
+  // Going backward, whichever is chosen has been compared with every option that's before it.
+  var best = scores.size - 1
+  for option in reverse 0..scores.size - 1 {
+    invariant option <= best < scores.size
+    invariant every done in option..scores.size {
+      if done < best {
+        scores[best].outranks(scores[done])
+      } else {
+        (scores[done].wins, scores[done].confident_wins, scores[done].strength)
+          <= (
+            scores[best].wins,
+            scores[best].confident_wins,
+            scores[best].strength + (done - best) * rounding,
+          )
+      }
+    }
+
+    if not scores[best].outranks(scores[option]) { best = option }
   }
 
   best
@@ -109,7 +142,8 @@ pub fn best_first(scores: [Score]) -> List<Int> {
 }
 
 fn Score.outranks(self, other: Score) -> Bool {
-  (@wins, @confident_wins, @strength) > (other.wins, other.confident_wins, other.strength)
+  (@wins, @confident_wins, @strength)
+    > (other.wins, other.confident_wins, other.strength + rounding)
 }
 
 pub fn most_confident_wins(scores: [Score]) -> Int {
@@ -219,7 +253,7 @@ pub spec fn is_score_of(ledger: Ledger, option: Int, score: Score) -> Bool {
   score.wins == win_count(ledger, option)
     and score.confident_wins == confident_win_count(ledger, option)
     and score.possible_wins == possible_win_count(ledger, option)
-    and identical(score.strength, strength_among(ledger, option, ledger.size()))
+    and score.strength == strength_among(ledger, option, ledger.size())
     and 0 <= score.confident_wins <= score.wins <= score.possible_wins < ledger.size()
     and (score.possible_wins > score.confident_wins
       or every other in 0..ledger.size() { not ledger.is_open(option, other) })
@@ -232,8 +266,8 @@ pub spec fn goes_before(scores: [Score], a: Int, b: Int) -> Bool {
     and a != b
     and (scores[b].wins, scores[b].confident_wins) <= (scores[a].wins, scores[a].confident_wins)
     and ((scores[b].wins, scores[b].confident_wins) != (scores[a].wins, scores[a].confident_wins)
-      or (not (scores[b].strength > scores[a].strength)
-        and (scores[b].strength != scores[a].strength or a < b)))
+      or (scores[b].strength <= scores[a].strength + scores.size * rounding
+        and (a < b or scores[b].strength + rounding < scores[a].strength)))
 }
 
 pub spec fn win_count(ledger: Ledger, option: Int) -> Int {
@@ -264,11 +298,11 @@ pub spec fn best_case_win_count(ledger: Ledger, option: Int) -> Int {
 }
 
 // The sum of an option's estimated chances against the first `count` options.
-pub spec fn strength_among(ledger: Ledger, option: Int, count: Int) -> F64 {
-  if count <= 0 { return 0.0 }
+pub spec fn strength_among(ledger: Ledger, option: Int, count: Int) -> Int {
+  if count <= 0 { return 0 }
   earlier = strength_among(ledger, option, count - 1)
   if ledger.is_pair(option, count - 1) {
-    earlier + ledger.tally(option, count - 1).estimate()
+    earlier + whole_estimate(ledger.tally(option, count - 1))
   } else {
     earlier
   }

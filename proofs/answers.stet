@@ -39,7 +39,7 @@ pub proof fn same_scores(x: Ledger, y: Ledger) {
 proof fn same_strength(x: Ledger, y: Ledger, option: Int, count: Int) {
   require x.has_same_answers(y), 0 <= option < x.size(), 0 <= count <= x.size()
 
-  claim identical(strength_among(x, option, count), strength_among(y, option, count))
+  claim strength_among(x, option, count) == strength_among(y, option, count)
 
   if count > 0 { same_strength(x, y, option, count - 1) }
 }
