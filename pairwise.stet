@@ -12,7 +12,7 @@ import ./bounds
 import ./choice
 import ./circles { Wins }
 import ./ledger { Ledger }
-import ./misses { Misses }
+import ./misses { Misses, no_misses }
 import ./proofs/answers
 import ./proofs/counting
 import ./ranking
@@ -237,6 +237,13 @@ pub fn Study.next_pair(edit self) -> Pair? {
     }
   }
 
+  // The question counts for its pair, whether or not it's ever answered.
+  claim every a in @options {
+    every b in @options {
+      @has_added_miss(old self, a, b, result is some(pair) and pair.is_of(a, b))
+    }
+  }
+
   duel = try choice.next_duel(@ledger)
   proof neglect_agrees(self)
   (first, second) = @ledger.show(duel.champion, duel.challenger)
@@ -277,6 +284,21 @@ pub fn Study.report(edit self, pair: Pair, answer: Answer) fails Problem {
       is_moved = succeeds and pair.is_of(a, b) and not (old self).has_handed_out(a, b)
       (@goes_first(a, b) != (old self).goes_first(a, b)) == is_moved
         and @has_handed_out(a, b) == (old self).has_handed_out(a, b)
+    }
+  }
+
+  // A skip is a miss. An answer ends the spell, and its own pair's streak.
+  claim if succeeds {
+    every a in @options {
+      every b in @options {
+        if answer is :skip {
+          @has_added_miss(old self, a, b, pair.is_of(a, b))
+        } else {
+          @misses(a, b).recent == 0
+            and @misses(a, b).streak
+              == if pair.is_of(a, b) { 0 } else { (old self).misses(a, b).streak }
+        }
+      }
     }
   }
 
@@ -635,6 +657,18 @@ pub spec fn Study.times_asked(self, option: Str, other: Str) -> Int {
   } else {
     0
   }
+}
+
+pub spec fn Study.misses(self, option: Str, other: Str) -> Misses {
+  if @numbers(option, other) returns (a, b) { @ledger.misses(a, b) } else { no_misses }
+}
+
+// Whether a pair has one more miss than before if `is_added`, and otherwise the same ones.
+pub spec fn Study.has_added_miss(self, before: Study, a: Str, b: Str, is_added: Bool) -> Bool {
+  (now, then) = (@misses(a, b), before.misses(a, b))
+  @times_asked(a, b) == before.times_asked(a, b) + Int(is_added)
+    and now.recent == then.recent + Int(is_added)
+    and now.streak == then.streak + Int(is_added and then.recent == 0)
 }
 
 // The sum of an option's estimated chances against the others, each rounded down to a whole number

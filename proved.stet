@@ -133,8 +133,8 @@ pub proof fn only_answers_and_margin_count(before: Study, after: Study) {
   same_rows(after, before)
 }
 
-// A restored study has the same options, confidence, margin, results and order of showing. This is
-// about the form that's saved, and leaves out writing it as JSON and reading that.
+// A restored study has the same options, confidence, margin, results, misses and order of showing.
+// This is about the form that's saved, and leaves out writing it as JSON and reading that.
 pub proof fn restoring_loses_nothing(study: Study, restored: Study) {
   require identical(Study.from_stand_in(study.stand_in()), some(restored))
 
@@ -147,6 +147,7 @@ pub proof fn restoring_loses_nothing(study: Study, restored: Study) {
       a == b
         or (restored.tally(a, b) == study.tally(a, b)
           and restored.goes_first(a, b) == study.goes_first(a, b)
+          and restored.misses(a, b) == study.misses(a, b)
           and restored.has_handed_out(a, b) == study.has_handed_out(a, b))
     }
   }
