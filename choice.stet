@@ -60,7 +60,7 @@ pub fn next_duel(ledger: Ledger) -> Duel? {
   prove duels.size > 0
   if neglected_duel(ledger, duels) is some(duel) { return duel }
 
-  promises = List.filled_by(ledger.size(), option => promise(ledger, option))
+  promises = promises_of(ledger)
   miss_weight = answer_rate(ledger).powi(patience)
   duels.max_by(duel => {
     promises[duel.champion] + information(ledger, duel.champion, duel.challenger, miss_weight)
@@ -125,16 +125,21 @@ fn neglected_duel(ledger: Ledger, duels: [Duel]) -> Duel? {
   if i128(counts[least] + 1) * neglect_ratio * duels.size <= total { duels[least] } else { none }
 }
 
-// This is 0 for an option that nothing speaks against, which includes one that's untried.
-fn promise(ledger: Ledger, option: Int) -> F64 {
-  require 0 <= option < ledger.size()
+// Each option's promise. It's 0 for one that nothing speaks against, which includes one that's
+// untried.
+fn promises_of(ledger: Ledger) -> List<F64> {
+  claim result.size == ledger.size()
 
-  var doubts = 0.0
-  for other in 0..ledger.size() {
-    if other != option { doubts += doubt(ledger, option, other) }
+  // It's quickest to take the pairs in the order that they're stored.
+  var doubts = List.filled(ledger.size(), 0.0)
+  for a in 0..ledger.size() {
+    for b in 0..a {
+      doubts[a] += doubt(ledger, a, b)
+      doubts[b] += doubt(ledger, b, a)
+    }
   }
 
-  -cost_of_a_loss * doubts
+  doubts.map(total => -cost_of_a_loss * total)
 }
 
 // How far the answers go toward showing that `option` doesn't beat `other`, from 0 to 1. It may be
