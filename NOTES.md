@@ -1,11 +1,7 @@
 # Notes
 
 ## Open questions about the spec
-- Should a withdrawal narrow the other pairs' bounds, to those of a study that began with fewer
-  options? The ticket doesn't say, and its cases pass either way. They stay as they were, since
-  narrowing would break rule 11: a caller who withdraws the options that are doing badly keeps the
-  pairs that were lucky. The cost is a few answers. With two options left of five, a confident win
-  still takes 15 straight wins, where a new study of two takes 10.
+None.
 
 ## Rules that must always hold
 README.md defines the margin, the bar, a level or open pair, and an option that's good enough.
@@ -36,7 +32,8 @@ README.md defines the margin, the bar, a level or open pair, and an option that'
 13. A withdrawn option never again appears in a question or a result, even after saving and
     restoring. Its name is unknown to the study, and results against it no longer count.
 14. A withdrawal changes no wins, losses, ties or skips between the other options, and keeps their
-    order, the confidence and the margin.
+    order, the confidence and the margin. It doesn't narrow their bounds, since a caller who
+    withdraws the options that are doing badly keeps the pairs that were lucky.
 15. Withdrawing an unknown name is refused as an unknown option. Otherwise, withdrawing one of the
     last two is refused as too few options. A refused withdrawal changes nothing.
 16. After a spell of skips or unanswered questions, a study needs about as many answers as if there
