@@ -67,11 +67,14 @@ Plain `json.decode` skips a misspelled field, which can make a false winner.
 A save whose "start" is missing or null can't be told from an old save, so it loads. If options had
 been withdrawn, its bounds are then too narrow, which can also make a false winner.
 
+Saves from earlier versions load. If `stet check` reports `old-bytes` for a study after you upgrade,
+accept it with `:same`.
+
 A study can't know what was really seen, or by whom. So **save after asking too, and ask once for
 each showing.** Otherwise people may see one order more than the other, and a liking for the first
 side looks like a preference.
 - Drawing every question twice, as a page that's rendered twice does, can make a false winner, with
-  any number of options.
+  any number of options. It can make a false circle too.
 - If you only ever save after a report, the reports alternate each pair's order. But everyone who
   asks between two reports gets the same question, in the same order. And once a save records that
   a pair was handed out, only asking moves its order on.
@@ -149,20 +152,20 @@ The **champion** is an option that could still beat the most others, and has lit
 it. Its **challenger** is an opponent in an open pair that has a good chance against it and has
 seldom been asked about.
 
-A pair's **question count** is its answers, plus its showings and skips since the last of them, which
-are its **misses**. A **spell** runs from one answer in the study to the next, and once it's over,
-a pair's misses in it count as one. So open questions are spread over the pairs, but a crawler or an
-outage leaves almost no trace.
+A pair's **question count** is its answers, plus its showings and skips since the last of them,
+which are its **misses**. A **spell** runs from one answer in the study to the next, and once it's
+over, a pair's misses in it count as one. So open questions are spread over the pairs, but a crawler
+or an outage leaves almost no trace.
 
 A pair that keeps being missed while others are answered is put off. The more often that happens to
 every pair, the less a miss means, so visitors who leave at random cost few answers.
 
-No open pair is dropped. A pair **could matter** if it's open, and one of its options has more others that haven't confidently
-beaten it than any option has confident wins. If one of those falls below about an eighth of their
-average question count, it's asked next.
+No open pair is dropped. A pair **could matter** if it's open, and one of its options has more
+others that haven't confidently beaten it than any option has confident wins. If one of those falls
+below about an eighth of their average question count, it's asked next.
 
 Time and memory grow with the square of the number of options. Choosing a pair takes about 1 ms with
-100 options, and 0.15 s with 1,000. The standings take up to 0.3 s with 1,000, and a withdrawal a
+100 options, and 0.17 s with 1,000. The standings take up to 0.3 s with 1,000, and a withdrawal a
 few milliseconds. Finding circles can grow with the cube: it can take half a second with 1,000
 options.
 
@@ -216,12 +219,15 @@ Two gaps apply to all of these rules:
 - `next_pair` only returns an open pair, and returns none exactly when the study is settled.
 - Each time that `next_pair` returns the same two options, they're the other way round, whatever
   was asked, reported or withdrawn in between, and whatever margins were set.
-- So they are if every question is drawn from a copy, and the study gets one report for each. A report
-  moves its own pair's order on until that pair is first handed out, and no order after that.
+- So they are if, from the start, every question is drawn from a copy, and the study gets one report
+  for each before the next is drawn. A report moves its own pair's order on until that pair is first
+  handed out, and no order after that.
 - No pair is asked about without limit while one that could matter waits. What's proved is a loose
   limit on the study's own counts: with n options, if a pair that could matter has a question count
-  of k, `next_pair` returns one whose count is under 8n²(k + 1). That a question is
-  counted when it gets no report is only tested, and so is how soon a winner is found.
+  of k, `next_pair` returns one whose count is under 8n²(k + 1). Each showing and each skip adds one
+  to its own pair's count and no other. An answer clears its own pair's misses, and leaves each
+  other pair one miss for the spell, if it had any. That these together give every such pair its
+  turn is only tested, and so is how soon a winner is found.
 
 **Withdrawing**
 - Withdrawing an unknown name is refused as unknown. Otherwise, withdrawing one of the last two is
@@ -233,8 +239,8 @@ Two gaps apply to all of these rules:
   report, recommendation, outright winner, circle, verdict or standings.
 
 **Saving**
-- A restored study has the same options, confidence, margin, tallies and order of showing, and the
-  same bounds and conclusions.
+- A restored study has the same options, confidence, margin, tallies, misses and order of showing,
+  and the same bounds and conclusions.
 - Once its JSON has been read, a save is refused exactly when it has too few options or a repeated
   one, doesn't have one entry for each pair, or has a count above 2^53, or when its record of where
   the options stood before any withdrawal doesn't match them.
@@ -253,8 +259,12 @@ Two gaps apply to all of these rules:
   slow model on studies of up to six options, and against the graph library on 25.
 - That the questions are well chosen: on simulated people who tie, skip, favor one side or go in
   circles. With ten options it needs under a third of the questions that taking pairs in turn does.
-  An outright winner is found after a spell of skips, and when it's only mildly preferred. Questions
-  that are open at once are spread over the pairs, whatever was reported before.
+  An outright winner is found when it's only mildly preferred. Questions that are open at once are
+  spread over the pairs, whatever was reported before.
+- That missed questions cost few answers. The simulated studies need at most 1.5 times their usual
+  answers after one spell of up to 2,000, and their median is within that too if up to 95% of the
+  questions are dropped at random. An option that goes on being skipped or left unanswered is put
+  off.
 - That a study carries on from its JSON as it would have, with the same bounds and questions, and
   that malformed JSON is refused, and quickly if it names many options but leaves out their pairs.
   That includes refusing a save with a bad margin or an unknown field, and reading one from before
@@ -267,6 +277,6 @@ study panic. `stet add` counts these without reading the claims:
 
 | What it reports | Can a caller reach it? |
 |-|-|
-| 1 call of `panic`, in `Ledger.entry` | No. That's proved for each call in the table above, and for turning a study into its saved form and back. |
-| 5 unproved guards | Only by counting past 2^56. They add one to a pair's wins, losses, ties, skips or showings. A restored count is at most 2^53, so it would take over 10^16 more calls. |
+| A call of `panic` in `Ledger.entry` | No. That's proved for each call in the table above, and for turning a study into its saved form and back. |
+| A call of `panic` in `Misses.end_streak`, and 8 unproved guards | Only by counting past 2^56. They add to a pair's wins, losses, ties, skips, showings or misses, or to the study's spells. A restored count is at most 2^53, so it would take over 10^16 more calls. |
 | 3 loops that may not terminate | No. They're in the search for circles, and each call in the table above is proved to end. |
