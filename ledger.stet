@@ -151,7 +151,12 @@ pub fn Ledger.record(edit self, first: Int, second: Int, answer: Answer) {
   var tally = @tally(first, second)
   tally.add(answer)
   @entry(first, second).tally = if first < second { tally } else { tally.mirrored() }
-  if answer is :skip { @count_miss(first, second) } else { @end_spell(first, second) }
+  if answer is :skip {
+    @count_miss(first, second)
+  } else {
+    @entry(first, second).misses.end_streak()
+    @end_spell()
+  }
 }
 
 fn Ledger.count_miss(edit self, a: Int, b: Int) {
@@ -163,13 +168,7 @@ fn Ledger.count_miss(edit self, a: Int, b: Int) {
   @entry(a, b).spell = @spell
 }
 
-// The pair is the one that has just been answered.
-fn Ledger.end_spell(edit self, a: Int, b: Int) {
-  require @is_pair(a, b)
-
-  @entry(a, b).misses.end_streak()
-  @spell += 1
-}
+fn Ledger.end_spell(edit self) { @spell += 1 }
 
 // Whether `option` is to be shown first, the next time that it's shown with `other`. The options'
 // starting places decide who starts, so that each option starts first in about half of its pairs.
