@@ -4,5 +4,5 @@ set -eu
 
 folder=$(mktemp -d)
 trap 'rm -rf "$folder"' EXIT
-stet build test/ladders/main.stet -o "$folder/ladders"
+stet build tests/ladders/main.stet -o "$folder/ladders"
 "$folder/ladders"
