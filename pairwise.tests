@@ -1,3 +1,5 @@
+import ./tests/helpers { add, ask, restored, study_of, study_with }
+
 fn pair(first: Str, second: Str) -> Pair { Pair { first, second } }
 
 test "a study needs two or more options with different names" {
@@ -40,54 +42,37 @@ test "a problem says what was wrong" {
   expect "{Problem.invalid_margin}" == "a margin must be at least 0 and less than 0.5"
 }
 
-fn Study.report_many(edit self, first: Str, second: Str, answer: Answer, count: Int) {
-  for _ in 0..count { @report(pair(first, second), answer) }
-}
-
 test "the same answers give wider bounds at a higher confidence" {
-  var usual = Study.new(["warm", "flat"]), careful = Study.new(["warm", "flat"], 0.999)
-  usual.report_many("warm", "flat", :first, 12)
-  careful.report_many("warm", "flat", :first, 12)
-  expect careful.bounds("warm", "flat").low < 0.5 < usual.bounds("warm", "flat").low
-  expect usual.bounds("flat", "warm").high < 0.5
-  expect usual.bounds("warm", "loud") fails :unknown_option("loud")
-}
-
-// A study of options with one-letter names. A result such as "ab" gives a that many wins over b.
-fn study_with(letters: Str, results: Str, wins: Int = 30) -> Study {
-  var study = Study.new(letters.char_list().map(letter => "{letter}"))
-  for names in results.words() { study.report_many(names[..1], names[1..], :first, wins) }
-  study
+  var usual = Study.new(["a", "b"]), careful = Study.new(["a", "b"], 0.999)
+  add(edit usual, "ab", Tally { wins: 12 })
+  add(edit careful, "ab", Tally { wins: 12 })
+  expect careful.bounds("a", "b").low < 0.5 < usual.bounds("a", "b").low
+  expect usual.bounds("b", "a").high < 0.5
+  expect usual.bounds("a", "z") fails :unknown_option("z")
 }
 
 test "the recommendation beats the most others, however narrowly" {
-  var study = study_with("abcd", "ab", 100)
+  var study = study_with("abcd", "ab", wins: 100)
   study.report(pair("c", "a"), :first)
   study.report(pair("c", "d"), :first)
   expect study.recommendation() == "c"
 }
 
 test "a draw goes to confident wins, then to strength, and then to the earlier option" {
-  var study = study_with("abcd", "")
+  var study = study_of("abcd")
   expect study.recommendation() == "a"
-  study.report_many("b", "a", :first, 1)
-  study.report_many("c", "a", :first, 8)
+  add(edit study, "ba", Tally { wins: 1 })
+  add(edit study, "ca", Tally { wins: 8 })
   expect study.recommendation() == "c"
-  study.report_many("d", "a", :first, 700)
-  study.report_many("d", "a", :second, 300)
+  add(edit study, "da", Tally { wins: 700, losses: 300 })
   expect study.recommendation() == "d"
 }
 
 // Which of b and c is recommended, if these are their results against a, and nothing else is known.
 fn recommended_with(b: Tally, c: Tally) -> Text {
-  var study = study_with("abc", "")
-  for (name, tally) in [("b", b), ("c", c)] {
-    study.report_many(name, "a", :first, tally.wins)
-    study.report_many(name, "a", :second, tally.losses)
-    study.report_many(name, "a", :tie, tally.ties)
-    study.report_many(name, "a", :skip, tally.skips)
-  }
-
+  var study = study_of("abc")
+  add(edit study, "ba", b)
+  add(edit study, "ca", c)
   study.recommendation()
 }
 
@@ -122,14 +107,14 @@ test "sums that are over a billionth apart aren't a draw" {
 test "a heavy loss costs more strength than a narrow one" {
   // Each option beats one other. Both a and b have won 3 to 0, but a has lost by more.
   var study = study_with("abcd", "ac bd", wins: 3)
-  study.report_many("d", "a", :first, 2)
-  study.report_many("c", "b", :first, 1)
+  add(edit study, "da", Tally { wins: 2 })
+  add(edit study, "cb", Tally { wins: 1 })
   expect study.recommendation() == "b"
 }
 
 test "the outright winner has to beat every other option confidently" {
-  var study = study_with("abc", "ba ca")
-  study.report_many("b", "c", :first, 11)  // With three options, it takes 12 straight wins.
+  var study = study_with("abc", "ba ca", wins: 30)
+  add(edit study, "bc", Tally { wins: 11 })  // With three options, it takes 12 straight wins.
   expect study.recommendation() == "b" and study.outright_winner() is none
   study.report(pair("b", "c"), :first)
   expect study.outright_winner() == "b"
@@ -138,23 +123,22 @@ test "the outright winner has to beat every other option confidently" {
 }
 
 test "ties and skips make nobody the outright winner" {
-  var study = study_with("ab", "")
-  study.report_many("a", "b", each(Answer.tie, Answer.skip), 1000)
+  var study = study_of("ab")
+  add(edit study, "ab", each(Tally { ties: 1000 }, Tally { skips: 1000 }))
   expect study.outright_winner() is none
 }
 
 fn Study.circle_texts(self) -> List<Text> { @circles().map(circle => "{circle}") }
 
 test "a circle at the top is shown, starting from the recommended option" {
-  study = study_with("abcd", "ab bc ca ad bd cd bc")
+  study = study_with("abcd", "ab bc ca ad bd cd bc", wins: 30)
   expect study.outright_winner() is none and study.recommendation() == "b"
   expect study.circle_texts() == ["b > c > a > b"]
 }
 
 test "a circle among the losers isn't shown" {
-  var study = study_with("abcd", "bc cd db")
-  study.report_many("a", "b", :first, each(1, 30))
-  for other in ["c", "d"] { study.report_many("a", other, :first, each(1, 30)) }
+  var study = study_with("abcd", "bc cd db", wins: 30)
+  for names in ["ab", "ac", "ad"] { add(edit study, names, Tally { wins: each(1, 30) }) }
   expect study.circles() == []
 }
 
@@ -163,62 +147,56 @@ test "a circle that could be luck isn't shown" {
 }
 
 test "a circle can be longer than three, and there can be several" {
-  expect study_with("abcd", "ab bc cd da").circle_texts() == ["a > b > c > d > a"]
-  expect study_with("abcde", "ab bc ca ad de ea").circle_texts()
+  expect study_with("abcd", "ab bc cd da", wins: 30).circle_texts() == ["a > b > c > d > a"]
+  expect study_with("abcde", "ab bc ca ad de ea", wins: 30).circle_texts()
     == ["a > b > c > a", "d > e > a > d"]
 }
 
 test "a circle that beats the recommended option is shown" {
-  study = study_with("abcdefg", "ab ac ad ea ef fg ge")
+  study = study_with("abcdefg", "ab ac ad ea ef fg ge", wins: 30)
   expect study.recommendation() == "a" and study.circle_texts() == ["e > f > g > e"]
 }
 
 test "a study is settled by an outright winner, or by a circle that nobody can overtake" {
-  expect study_with("abcd", "ab ac ad").is_settled()
-  expect study_with("abcd", "ab bc ca ad bd cd").is_settled()
+  expect study_with("abcd", "ab ac ad", wins: 30).is_settled()
+  expect study_with("abcd", "ab bc ca ad bd cd", wins: 30).is_settled()
 }
 
 test "a study isn't settled while another option could still beat more" {
-  expect not study_with("ab", "").is_settled()
-  expect not study_with("abcd", "ab bc ca").is_settled()
+  expect not study_of("ab").is_settled()
+  expect not study_with("abcd", "ab bc ca", wins: 30).is_settled()
 }
 
 test "a study isn't settled while the best option could still win outright" {
-  expect not study_with("abcd", "ab ac bd").is_settled()
-}
-
-// The next pair of a study with one-letter names, such as "ab".
-fn Study.ask(edit self) -> Text {
-  shown = @next_pair() else return "none"
-  shown.first + shown.second
+  expect not study_with("abcd", "ab ac bd", wins: 30).is_settled()
 }
 
 test "a pair's order alternates, whether it's answered, skipped or left open" {
-  var study = study_with("ab", "")
+  var study = study_of("ab")
   answer = each(some(Answer.first), some(Answer.tie), some(Answer.skip), none)
   for expected in ["ab", "ba", "ab", "ba"] {
-    expect study.ask() == expected
+    expect ask(edit study) == expected
     if answer is some(given) { study.report(pair(expected[..1], expected[1..]), given) }
   }
 }
 
 test "questions that are open at once cover every pair, with each option first as often" {
-  var study = study_with("abcde", "")
-  asked = List.filled_by(10, _ => study.ask())
+  var study = study_of("abcde")
+  asked = List.filled_by(10, _ => ask(edit study))
   expect Set.of(asked.map(names => names.char_list().sorted())).size == 10
   expect study.options.all(option => asked.count(names => names.starts_with(option)) == 2)
 }
 
 test "people who ask at once get different pairs, after earlier results were reported" {
   var study = study_with("abc", "ab ba ac ca bc cb", wins: 5)
-  expect List.filled_by(3, _ => study.ask()) == ["ab", "ca", "bc"]
+  expect List.filled_by(3, _ => ask(edit study)) == ["ab", "ca", "bc"]
 }
 
 // Something that happens to every pair alike, and so leaves them all equally worth asking about.
 type Round = own_tie | own_skip | own_win_each | asked | asked_and_tied
 
 test "open questions cover every pair, whatever came before" (rounds: [Round]) {
-  var study = study_with(each("abc", "abcde"), "")
+  var study = study_of(each("abc", "abcde"))
   var pairs = List<Pair>()
   for at, later in study.options {
     for earlier in study.options[..at] { pairs.push(pair(earlier, later)) }
@@ -226,7 +204,7 @@ test "open questions cover every pair, whatever came before" (rounds: [Round]) {
 
   for round in rounds + [Round.asked] {
     if round is :asked | :asked_and_tied {
-      asked = List.filled_by(pairs.size, _ => study.ask())
+      asked = List.filled_by(pairs.size, _ => ask(edit study))
       expect Set.of(asked.map(names => names.char_list().sorted())).size == pairs.size
     }
 
@@ -245,79 +223,78 @@ test "open questions cover every pair, whatever came before" (rounds: [Round]) {
 
 test "the option with nothing against it meets the challenger that has come closest" {
   var study = study_with("abcd", "da db bc ab", wins: 6)
-  study.report_many("d", "c", :first, 4)
-  study.report_many("d", "c", :second, 2)
-  expect study.ask() is "cd" | "dc"
+  add(edit study, "dc", Tally { wins: 4, losses: 2 })
+  expect ask(edit study) is "cd" | "dc"
 }
 
 test "a pair that's skipped gives way to another" {
-  var study = study_with("abc", "")
+  var study = study_of("abc")
   study.report(pair("a", "b"), :skip)
-  expect study.ask() is not "ab" | "ba"
+  expect ask(edit study) is not "ab" | "ba"
 }
 
 test "a pair that's mostly answered isn't put off by a few skips" {
   var study = study_with("abc", "ac ca bc cb ac ca bc cb ab ba", wins: 2)
-  study.report_many("a", "b", :skip, 2)
-  expect study.ask() is "ab" | "ba"  // It has been asked six times, and the others eight.
+  add(edit study, "ab", Tally { skips: 2 })
+  expect ask(edit study) is "ab" | "ba"  // It has been asked six times, and the others eight.
 }
 
 test "skipped pairs take turns again once they're under an eighth of the average" {
-  var study = study_with("abc", "")
+  var study = study_of("abc")
   for _ in 0..20 {
     for other in ["a", "b"] { study.report(pair(other, "c"), :skip) }
-    study.report_many("a", "b", :tie, 20)
+    add(edit study, "ab", Tally { ties: 20 })
   }
 
-  expect study.ask() == "ab"
-  study.report_many("a", "b", :tie, 200)
-  expect List.filled_by(4, _ => study.ask()) == ["ca", "bc", "ac", "cb"]
+  expect ask(edit study) == "ab"
+  add(edit study, "ab", Tally { ties: 200 })
+  expect List.filled_by(4, _ => ask(edit study)) == ["ca", "bc", "ac", "cb"]
 }
 
 test "a rout counts against an option no more than any other confident loss" {
   // Each option has one loss, and a and c have lost by far more than b and d.
-  var study = study_with("abcd", "ab bc cd da")
-  study.report_many("d", "a", :first, 300)
-  study.report_many("b", "c", :first, 300)
+  var study = study_with("abcd", "ab bc cd da", wins: 30)
+  add(edit study, "da", Tally { wins: 300 })
+  add(edit study, "bc", Tally { wins: 300 })
   study.report(pair("b", "d"), :tie)
-  expect study.ask() is "ac" | "ca"
+  expect ask(edit study) is "ac" | "ca"
 }
 
 test "a confident win doesn't count against an option, however narrow it is" {
   // Both a and b have one confident win and no loss, and a's other pair has been asked less.
   var study = study_with("abcd", "ac bd", wins: 200)
-  study.report_many("a", "c", :tie, 1500)
-  study.report_many("a", "b", :tie, 4)
+  add(edit study, "ac", Tally { ties: 1500 })
+  add(edit study, "ab", Tally { ties: 4 })
   study.report(pair("b", "c"), :tie)
   expect study.bounds("a", "c").low > 0.5
-  expect study.ask() is "ad" | "da"
+  expect ask(edit study) is "ad" | "da"
 }
 
 // A pair is either open after a few ties, or decided for one side among any number of ties.
 type Position = open(u8) | first_wins(u8) | second_wins(u8)
 
 test "a decided pair's margin makes no difference to the questions" (positions: [Position; 6]) {
-  var routs = study_with("abcd", ""), narrow = copy routs
+  var routs = study_of("abcd"), narrow = copy routs
   for at, names in ["ab", "ac", "ad", "bc", "bd", "cd"] {
-    (answer, count, ties) = match positions[at] {
-      :open(ties) => (Answer.tie, ties % 8, 0)
-      :first_wins(ties) => (Answer.first, 200, 5 * Int(ties))
-      :second_wins(ties) => (Answer.second, 200, 5 * Int(ties))
+    (results, extra_ties) = match positions[at] {
+      :open(ties) => (Tally { ties: ties % 8 }, 0)
+      :first_wins(ties) => (Tally { wins: 200 }, 5 * Int(ties))
+      :second_wins(ties) => (Tally { losses: 200 }, 5 * Int(ties))
     }
 
-    routs.report_many(names[..1], names[1..], answer, count)
-    narrow.report_many(names[..1], names[1..], answer, count)
-    narrow.report_many(names[..1], names[1..], :tie, ties)
+    add(edit routs, names, results)
+    add(edit narrow, names, results)
+    add(edit narrow, names, Tally { ties: extra_ties })
   }
 
-  for _ in 0..10 { expect narrow.ask() == routs.ask() }
+  for _ in 0..10 { expect ask(edit narrow) == ask(edit routs) }
 }
 
 test "a settled study asks nothing, until more reports unsettle it" {
-  var study = study_with("abc", "ab ac")
+  var study = study_with("abc", "ab ac", wins: 30)
   expect study.next_pair() is none
-  study.report_many("b", "a", :first, 25)
-  expect study.ask() is "bc" | "cb"  // Now b is back in the running, and it has never met c.
+  add(edit study, "ba", Tally { wins: 25 })
+  expect ask(edit study) is "bc" | "cb"  // Now b is back in the running, and it has never met c.
 }
 
 test "a study works at the extremes of confidence" {
@@ -333,7 +310,7 @@ test "a study works at the extremes of confidence" {
 test "a study of more options needs more straight wins, whether it's new or restored" {
   (letters, needed) = each(("ab", 10), ("abcde", 15), ("abcdefghijklmnopqrst", 21))
   var study = study_with(letters, "ab", wins: needed - 1)
-  if each(false, true) { study = json.decode<Study>(json.encode(study)) }
+  if each(false, true) { study = restored(study) }
   expect study.bounds("a", "b").low <= 0.5
   study.report(pair("a", "b"), :first)
   expect study.bounds("a", "b").low > 0.5

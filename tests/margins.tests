@@ -1,5 +1,6 @@
-import json
-import pairwise { Answer, Outcome, Pair, Study, Verdict }
+import pairwise { Outcome, Study, Tally }
+
+import ./helpers { add, ask, earlier_letter, restored, run, study_of, verdict }
 
 test "a margin is 0 by default, and can be given at the start or later" {
   margin = each(0.0, -0.0, 5e-324, 0.1, 0.49999999999999994)
@@ -9,7 +10,7 @@ test "a margin is 0 by default, and can be given at the start or later" {
   expect study.margin() == 0.0
   study.set_margin(margin)
   expect study.margin() == margin
-  expect json.decode<Study>(json.encode(study)).margin() == margin
+  expect restored(study).margin() == margin
 }
 
 test "any other margin is refused, and changes nothing" {
@@ -21,46 +22,21 @@ test "any other margin is refused, and changes nothing" {
   expect study.margin() == 0.1
 }
 
-// A study of options with one-letter names, at a margin of 0.1.
-fn study_of(letters: Str) -> Study {
-  Study.new(letters.char_list().map(letter => "{letter}"), margin: 0.1)
-}
-
-// Adds answers about two options, such as "ab".
-fn add(edit study: Study, names: Str, answer: Answer, count: Int) {
-  for _ in 0..count {
-    study.report(Pair { first: names[..1], second: names[1..] }, answer)
-  }
-}
-
-fn score(edit study: Study, names: Str, wins: Int, losses: Int) {
-  add(edit study, names, :first, wins)
-  add(edit study, names, :second, losses)
-}
-
-// The two options of the next question in alphabetical order, such as "ab".
-fn ask(edit study: Study) -> Text {
-  pair = study.next_pair() else return "none"
-  [pair.first, pair.second].sorted().join("")
-}
-
-fn verdict(option: Str, take outcome: Outcome) -> Verdict { Verdict { option, outcome } }
-
 test "a study stops when its best option is good enough, and goes on if the margin is taken away" {
-  var study = study_of("ab")
-  score(edit study, "ab", 6, 0)
+  var study = study_of("ab", margin: 0.1)
+  add(edit study, "ab", Tally { wins: 6 })
   expect not study.is_settled() and study.verdict() == verdict("a", :unfinished)
 
-  score(edit study, "ab", 1, 0)
+  add(edit study, "ab", Tally { wins: 1 })
   expect study.is_settled() and ask(edit study) == "none" and study.outright_winner() is none
   expect study.verdict() == verdict("a", :good_enough)
   expect study.standings()[0].shortfall.to_fixed(3) == "0.087"
 
   study.set_margin(0.0)
-  expect not study.is_settled() and ask(edit study) == "ab"
+  expect not study.is_settled() and ask(edit study) is "ab" | "ba"
   expect study.verdict() == verdict("a", :unfinished)
 
-  score(edit study, "ab", 3, 0)
+  add(edit study, "ab", Tally { wins: 3 })
   study.set_margin(each(0.0, 0.1))
   expect study.is_settled() and study.outright_winner() == "a"
   expect study.verdict() == verdict("a", :outright_winner)
@@ -68,78 +44,72 @@ test "a study stops when its best option is good enough, and goes on if the marg
 }
 
 test "a study whose best two options always tie settles within 215 questions" {
-  var study = study_of("abcde")
-  for _ in 0..215 {
-    pair = study.next_pair() else break
-    is_tie = pair.first < "c" and pair.second < "c"
-    study.report(
-      pair,
-      if is_tie { :tie } else if pair.first < pair.second { :first } else { :second },
-    )
-  }
+  var study = study_of("abcde", margin: 0.1)
+  _ = run(edit study, 215, pair => {
+    if pair.first < "c" and pair.second < "c" { :tie } else { earlier_letter(pair) }
+  })
 
   expect study.is_settled() and study.recommendation() is "a" | "b"
   expect study.verdict().outcome == :good_enough
 }
 
 test "ties make a pair level where luck wouldn't, and skips never do" {
-  (letters, answer, count, is_level) = each(
-    ("abcde", Answer.tie, 80, true),
-    ("abcde", Answer.skip, 80, false),
-    ("abcdefghijklmnopqrst", Answer.tie, 30, false),
+  (letters, results, is_level) = each(
+    ("abcde", Tally { ties: 80 }, true),
+    ("abcde", Tally { skips: 80 }, false),
+    ("abcdefghijklmnopqrst", Tally { ties: 30 }, false),
   )
 
-  var study = study_of(letters)
-  add(edit study, "ab", answer, count)
+  var study = study_of(letters, margin: 0.1)
+  add(edit study, "ab", results)
   expect study.standings()[0].level_with == if is_level { ["b"] } else { [] }
 }
 
 test "ties don't hold back a clear preference, at any margin" {
-  var study = study_of("abcde")
+  var study = study_of("abcde", margin: 0.1)
   study.set_margin(each(0.0, 0.1, 0.49))
-  score(edit study, "ab", 25, 0)
-  add(edit study, "ab", :tie, 60)
+  add(edit study, "ab", Tally { wins: 25 })
+  add(edit study, "ab", Tally { ties: 60 })
   expect study.standings()[0].confidently_beats == ["b"] and study.standings()[0].level_with == []
 }
 
 test "a level pair isn't asked about, until reports or a smaller margin reopen it" {
-  var study = study_of("abcde")
-  add(edit study, "ab", :tie, 80)
-  expect not List.filled_by(2000, _ => ask(edit study)).has("ab")
+  var study = study_of("abcde", margin: 0.1)
+  add(edit study, "ab", Tally { ties: 80 })
+  expect not List.filled_by(2000, _ => ask(edit study)).any(names => names is "ab" | "ba")
 
-  if each(false, true) { score(edit study, "ab", 10, 0) } else { study.set_margin(0.05) }
-  expect List.filled_by(2000, _ => ask(edit study)).has("ab")
+  if each(false, true) { add(edit study, "ab", Tally { wins: 10 }) } else { study.set_margin(0.05) }
+  expect List.filled_by(2000, _ => ask(edit study)).any(names => names is "ab" | "ba")
 }
 
 test "with a wide margin, a tie doesn't count against an option" {
   // Only a has tied, only d has lost, and a's pair with d has been asked less than b's.
-  (margin, expected) = each((0.0, "bd"), (0.2, "ad"))
-  var study = study_of("abcd")
-  study.set_margin(margin)
-  for names in ["bc", "cd"] { score(edit study, names, 20, 0) }
-  add(edit study, "ac", :tie, 80)
-  add(edit study, "ab", :tie, 4)
-  add(edit study, "bd", :tie, 1)
-  for names in ["ad", "bd"] { score(edit study, names, 1, 1) }
-  expect ask(edit study) == expected
+  (margin, expected) = each((0.0, ["bd", "db"]), (0.2, ["ad", "da"]))
+  var study = study_of("abcd", margin)
+  add(edit study, "bc cd", Tally { wins: 20 })
+  add(edit study, "ac", Tally { ties: 80 })
+  add(edit study, "ab", Tally { ties: 4 })
+  add(edit study, "bd", Tally { ties: 1 })
+  add(edit study, "ad bd", Tally { wins: 1, losses: 1 })
+  expect expected.has(ask(edit study))
 }
 
 test "the recommended option's open pair is asked about, though it can't gain a win by it" {
   // a leads on its confident win. b is sure of as many wins as a can hope for, through level pairs.
-  var study = study_of("abcd")
-  for names in ["bc", "bd", "cd"] { add(edit study, names, :tie, 80) }
-  for names in ["bc", "bd", "ad"] { score(edit study, names, 1, 0) }
-  add(edit study, "ab", :tie, 80)
-  score(edit study, "ac", 20, 0)
-  expect study.recommendation() == "a" and not study.is_settled() and ask(edit study) == "ad"
+  var study = study_of("abcd", margin: 0.1)
+  add(edit study, "bc bd cd", Tally { ties: 80 })
+  add(edit study, "bc bd ad", Tally { wins: 1 })
+  add(edit study, "ab", Tally { ties: 80 })
+  add(edit study, "ac", Tally { wins: 20 })
+  expect study.recommendation() == "a" and not study.is_settled() and ask(edit study) is "ad" | "da"
 }
 
 // c leads a by a hair, which would close a circle if it were confident.
 fn nearly_a_circle() -> Study {
-  var study = study_of("abc")
-  score(edit study, "ab", 20, 0)
-  score(edit study, "bc", 20, 0)
-  score(edit study, "ca", 501, 499)
+  var study = study_of("abc", margin: 0.1)
+  add(edit study, "ab", Tally { wins: 20 })
+  add(edit study, "bc", Tally { wins: 20 })
+  add(edit study, "ca", Tally { wins: 501, losses: 499 })
   study
 }
 
@@ -149,7 +119,7 @@ test "an option can be good enough though it's behind in a level pair" {
   expect study.verdict() == verdict("a", :good_enough)
 
   study.set_margin(0.05)
-  expect not study.is_settled() and ask(edit study) == "ac"
+  expect not study.is_settled() and ask(edit study) is "ac" | "ca"
   expect study.verdict() == verdict("a", :unfinished)
 }
 
@@ -166,16 +136,16 @@ test "the standings of three options that each beat one other" {
 
 test "a restored study has the same margin, verdict and standings" {
   study = nearly_a_circle()
-  restored = json.decode<Study>(json.encode(study))
-  expect restored.margin() == 0.1 and restored.verdict() == study.verdict()
-  expect restored.standings() == study.standings()
+  loaded = restored(study)
+  expect loaded.margin() == 0.1 and loaded.verdict() == study.verdict()
+  expect loaded.standings() == study.standings()
 }
 
 // a beats the most others, but b beats a, and is even with the rest.
 fn beaten_leader() -> Study {
-  var study = study_of("abcd")
-  for names in ["ba", "ac", "ad", "cd"] { score(edit study, names, 20, 0) }
-  for names in ["bc", "bd"] { score(edit study, names, 500, 500) }
+  var study = study_of("abcd", margin: 0.1)
+  add(edit study, "ba ac ad cd", Tally { wins: 20 })
+  add(edit study, "bc bd", Tally { wins: 500, losses: 500 })
   study
 }
 
@@ -196,10 +166,10 @@ test "an option that's good enough needn't lead the standings" {
 }
 
 test "an option that's narrowly beaten can be good enough, and its circle is still shown" {
-  var study = study_of("abc")
-  score(edit study, "ab", 5300, 4700)
-  score(edit study, "bc", 30, 0)
-  score(edit study, "ca", 20, 0)
+  var study = study_of("abc", margin: 0.1)
+  add(edit study, "ab", Tally { wins: 5300, losses: 4700 })
+  add(edit study, "bc", Tally { wins: 30 })
+  add(edit study, "ca", Tally { wins: 20 })
   (margin, outcome) = each((0.1, Outcome.good_enough), (0.0, Outcome.no_clear_winner(["a"])))
   study.set_margin(margin)
   expect study.verdict() == verdict("b", outcome)
@@ -208,8 +178,8 @@ test "an option that's narrowly beaten can be good enough, and its circle is sti
 
 test "no clear winner names every option that confidently beats the recommended one" {
   // Each option beats the next two, so all five are equal.
-  var study = study_of("abcde")
-  for names in "ab ac bc bd cd ce de da ea eb".words() { score(edit study, names, 20, 0) }
-  score(edit study, "ab", 20, 0)
+  var study = study_of("abcde", margin: 0.1)
+  add(edit study, "ab ac bc bd cd ce de da ea eb", Tally { wins: 20 })
+  add(edit study, "ab", Tally { wins: 20 })
   expect study.verdict() == verdict("a", :no_clear_winner(["d", "e"]))
 }

@@ -1,7 +1,8 @@
 // Compares a study's conclusions with a slow model, which only reads its tallies and bounds.
 
-import json
-import pairwise { Outcome, Pair, Standing, Study, Verdict }
+import pairwise { Outcome, Pair, Standing, Study, Tally, Verdict }
+
+import ./helpers { add, restored }
 
 const names: List<Text> = ["a", "b", "c", "d", "e", "f"]
 
@@ -21,14 +22,13 @@ table Result  | wins: Int | losses: Int | ties: Int {
 }
 
 // Takes a result for each pair, in the order ab, ac, bc, ad, and so on.
-fn study_with(option_count: Size, results: [Result]) -> Study {
+fn study_from(option_count: Size, results: [Result]) -> Study {
   var study = Study.new(names[..option_count]), at = 0
   for later in 0..option_count {
     for earlier in 0..later {
-      pair = Pair { first: names[earlier], second: names[later] }
-      for _ in 0..results[at].wins { study.report(pair, :first) }
-      for _ in 0..results[at].losses { study.report(pair, :second) }
-      for _ in 0..results[at].ties { study.report(pair, :tie) }
+      result = results[at]
+      tally = Tally { wins: result.wins, losses: result.losses, ties: result.ties }
+      add(edit study, names[earlier] + names[later], tally)
       at += 1
     }
   }
@@ -225,7 +225,7 @@ fn check(take study: Study) {
 
 test "the close results are what they're said to be" {
   result = each(Result.all)
-  var study = study_with(each(3, 6), [result; 15])
+  var study = study_from(each(3, 6), [result; 15])
   study.set_margin(0.2)
   expect is_level(study, "a", "b") == (result is :close | :close_edge | :close_edged)
   expect is_open(study, "a", "b") == (result is :edge | :edged | :even)
@@ -233,25 +233,25 @@ test "the close results are what they're said to be" {
 }
 
 test "every study of three options agrees with the model" {
-  check(study_with(3, [each(Result.all), each(Result.all), each(Result.all)]))
+  check(study_from(3, [each(Result.all), each(Result.all), each(Result.all)]))
 }
 
 test "every study of four options with routs and ties agrees with the model" {
   kinds = [Result.rout, :routed, :even]
   for code in 0..3.pow(6) {
-    check(study_with(4, List.filled_by(6, at => kinds[code / 3.pow(at) % 3])))
+    check(study_from(4, List.filled_by(6, at => kinds[code / 3.pow(at) % 3])))
   }
 }
 
 test "every study of four options with routs and level pairs agrees with the model" {
   kinds = [Result.rout, :routed, each(Result.close, Result.close_edged)]
   for code in 0..3.pow(6) {
-    check(study_with(4, List.filled_by(6, at => kinds[code / 3.pow(at) % 3])))
+    check(study_from(4, List.filled_by(6, at => kinds[code / 3.pow(at) % 3])))
   }
 }
 
 test "studies of six options agree with the model" (results: [Result; 15]) {
-  check(study_with(6, results))
+  check(study_from(6, results))
 }
 
 fn expect_same_findings(study: Study, other: Study) {
@@ -268,7 +268,7 @@ fn expect_same_findings(study: Study, other: Study) {
 
 test "skips and unanswered questions change no bound or conclusion" {
   set_time_limit(120s)
-  var before = study_with(3, [each(Result.all), each(Result.all), each(Result.all)])
+  var before = study_from(3, [each(Result.all), each(Result.all), each(Result.all)])
   var after = copy before
   skipped = each(Pair { first: "a", second: "b" }, Pair { first: "c", second: "b" })
   for _ in 0..100 {
@@ -286,7 +286,7 @@ test "skips and unanswered questions change no bound or conclusion" {
 }
 
 test "a wider margin never unsettles a study" (results: [Result; 6]) {
-  var study = study_with(4, results), was_settled = false
+  var study = study_from(4, results), was_settled = false
   for margin in [0.0, 0.05, 0.1, 0.2, 0.3, 0.49] {
     study.set_margin(margin)
     expect study.is_settled() or not was_settled
@@ -295,7 +295,7 @@ test "a wider margin never unsettles a study" (results: [Result; 6]) {
 }
 
 test "changing the margin changes nothing else" (results: [Result; 10], asked: u8) {
-  var before = study_with(5, results)
+  var before = study_from(5, results)
   for _ in 0..asked % 16 { _ = before.next_pair() }
   var after = copy before
   after.set_margin(each(0.05, 0.2, 0.49))
@@ -305,13 +305,13 @@ test "changing the margin changes nothing else" (results: [Result; 10], asked: u
 
 test "a study agrees with the model after each withdrawal" (results: [Result; 15], picks: [u8; 4]) {
   set_time_limit(120s)
-  whole = study_with(6, results)
+  whole = study_from(6, results)
   var study = copy whole
   for pick in picks {
     gone = copy study.options[pick % study.options.size]
     left = study.options.filter(name => name != gone)
     study.withdraw(gone)
-    if pick >= 128 { study = json.decode<Study>(json.encode(study)) }
+    if pick >= 128 { study = restored(study) }
 
     expect study.options == left
     for a in left {
@@ -324,35 +324,27 @@ test "a study agrees with the model after each withdrawal" (results: [Result; 15
   }
 }
 
-type Few = Int where 0 <= it <= 3
-
-// A pair's wins, losses and ties.
-type Record = (Few, Few, Few)
-
-fn add_record(edit study: Study, a: Int, b: Int, record: Record) {
-  pair = Pair { first: names[a], second: names[b] }
-  for _ in 0..record.0 { study.report(pair, :first) }
-  for _ in 0..record.1 { study.report(pair, :second) }
-  for _ in 0..record.2 { study.report(pair, :tie) }
-}
-
 test "every study of three options with a few answers is ranked by its exact sums" {
   set_time_limit(120s)
-  var records = List<Record>()
-  for code in 0..18 { records.push((code % 3, code / 3 % 3, code / 9)) }
+  records = List.filled_by(18, code => {
+    Tally { wins: code % 3, losses: code / 3 % 3, ties: code / 9 }
+  })
+
   for ab in records {
     for ac in records {
       for bc in records {
         var study = Study.new(names[..3])
-        for (a, b, record) in [(0, 1, ab), (0, 2, ac), (1, 2, bc)] {
-          add_record(edit study, a, b, record)
-        }
-
+        for (pair, record) in [("ab", ab), ("ac", ac), ("bc", bc)] { add(edit study, pair, record) }
         check_standings(study)
       }
     }
   }
 }
+
+type Few = Int where 0 <= it <= 3
+
+// A pair's wins, losses and ties.
+type Record = (Few, Few, Few)
 
 test "options with equal records are ranked in the order that they're listed" (
   records: [Record; 2],
@@ -360,7 +352,9 @@ test "options with equal records are ranked in the order that they're listed" (
   // In a ring, each has the same results against its neighbors, and against those two places away.
   var study = Study.new(names[..5])
   for a in 0..5 {
-    for at, record in records { add_record(edit study, a, (a + at + 1) % 5, record) }
+    for at, (wins, losses, ties) in records {
+      add(edit study, names[a] + names[(a + at + 1) % 5], Tally { wins, losses, ties })
+    }
   }
 
   expect study.standings().map(row => row.option) == study.options

@@ -1,9 +1,8 @@
 // A caller that saves a study after a report, but not after drawing a question.
 
-import json
 import pairwise { Answer, Pair, Study, Tally }
 
-fn restored(study: Study) -> Study { json.decode<Study>(json.encode(study)) }
+import ./helpers { restored }
 
 // Draws a question from a copy that's thrown away.
 fn peek(study: Study) -> Pair? {

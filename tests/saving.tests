@@ -1,6 +1,8 @@
 import json
 import pairwise { Answer, Pair, Study, Tally }
 
+import ./helpers { restored }
+
 const sample = `{"options":["warm","flat"],"confidence":0.9,"margin":0.25,"pairs":[[],[`
   + `{"wins":1,"losses":2,"ties":0,"skips":1,"showings":1}]]}`
 
@@ -14,8 +16,8 @@ test "the saved form stays as it is" {
   }
 
   expect json.encode(study) == sample
-  var restored = json.decode_strict<Study>(sample)
-  expect restored.next_pair() == Pair { first: "flat", second: "warm" }
+  var loaded = json.decode_strict<Study>(sample)
+  expect loaded.next_pair() == Pair { first: "flat", second: "warm" }
 }
 
 test "a save from before there were margins has a margin of 0, and can be given one" {
@@ -31,19 +33,25 @@ test "a save from before there were margins has a margin of 0, and can be given 
 
 test "a study that's saved at every step goes the same way as one that isn't" (answers: [Answer?]) {
   var kept = Study.new(["a", "b", "c", "d"], confidence: 0.6, margin: each(0.0, 0.45))
-  var restored = copy kept
+  var loaded = copy kept
   for answer in answers {
-    restored = json.decode_strict<Study>(json.encode(restored))
+    loaded = restored(loaded)
     pair = kept.next_pair()
-    expect restored.next_pair() == pair
+    expect loaded.next_pair() == pair
     if pair is some(shown) and answer is some(given) {
       kept.report(shown, given)
-      restored.report(shown, given)
-      expect restored.bounds(shown.first, shown.second) == kept.bounds(shown.first, shown.second)
+      loaded.report(shown, given)
+      expect loaded.bounds(shown.first, shown.second) == kept.bounds(shown.first, shown.second)
     }
   }
 
-  expect json.encode(restored) == json.encode(kept)
+  expect json.encode(loaded) == json.encode(kept)
+}
+
+// Plain `json.decode` skips an unknown field, so it shows that the damage itself is noticed.
+fn expect_refused(text: Str) {
+  expect json.decode_strict<Study>(text) fails json.Error { .. }
+  expect json.decode<Study>(text) fails json.Error { .. }
 }
 
 test "a damaged study is refused" {
@@ -68,11 +76,11 @@ test "a damaged study is refused" {
     (`}]]`, "}],[{unasked},{unasked}]]"),
   )
 
-  expect json.decode<Study>(sample.replace(good, bad)) fails json.Error { .. }
+  expect_refused(sample.replace(good, bad))
 }
 
 test "a study of one option is refused" {
-  expect json.try_decode<Study>(`{"options":["warm"],"confidence":0.9,"pairs":[[]]}`) is none
+  expect_refused(`{"options":["warm"],"confidence":0.9,"pairs":[[]]}`)
 }
 
 const missed_sample = `{"options":["warm","flat"],"confidence":0.9,"margin":0,"pairs":[[],[`
@@ -97,7 +105,7 @@ test "damaged misses are refused" {
     (`"overcome":0`, `"overcome":9007199254740993`),
   )
 
-  expect json.decode<Study>(missed_sample.replace(good, bad)) fails json.Error { .. }
+  expect_refused(missed_sample.replace(good, bad))
 }
 
 test "the largest counts can be restored and added to" {
@@ -132,6 +140,11 @@ test "the saved form after a withdrawal stays as it is" {
   expect json.encode(json.decode_strict<Study>(withdrawn_sample)) == withdrawn_sample
 }
 
+test "plain `json.decode` reads a sound save too" {
+  text = each(sample, withdrawn_sample, missed_sample)
+  expect json.encode(json.decode<Study>(text)) == text
+}
+
 test "a save with an unknown field is refused, wherever it is" {
   text = each(sample, withdrawn_sample, missed_sample)
   expect json.encode(json.decode_strict<Study>(text)) == text
@@ -162,5 +175,5 @@ test "a damaged start is refused" {
     (`[0,2]`, `[-1,2]`),
   )
 
-  expect json.decode<Study>(withdrawn_sample.replace(good, bad)) fails json.Error { .. }
+  expect_refused(withdrawn_sample.replace(good, bad))
 }

@@ -3,10 +3,10 @@
 import json
 import pairwise { Answer, Pair, Study }
 
+import ./helpers { earlier_letter, favoring, involves, restored, run, study_of }
+
 // What becomes of a question that gets no answer.
 type Miss = left | skipped
-
-fn study_of(letters: Str) -> Study { Study.new(letters.char_list().map(letter => "{letter}")) }
 
 fn miss(edit study: Study, pair: Pair, how: Miss) {
   if how is :skipped { study.report(pair, :skip) }
@@ -16,28 +16,10 @@ fn run_spell(edit study: Study, length: Int, how: Miss) {
   for _ in 0..length { miss(edit study, study.next_pair() else break, how) }
 }
 
-// Answers until the study is settled or the budget is spent, and returns the number of answers.
-fn run(edit study: Study, budget: Int, answer: fn(Pair) -> Answer) -> Int {
-  for asked in 0..budget {
-    pair = study.next_pair() else return asked
-    study.report(pair, answer(pair))
-  }
-
-  budget
-}
-
-fn favoring(favorite: Str, pair: Pair) -> Answer {
-  if pair.first == favorite { :first } else if pair.second == favorite { :second } else { :tie }
-}
-
-fn earlier_letter(pair: Pair) -> Answer {
-  if pair.first < pair.second { :first } else { :second }
-}
-
 test "after a spell with no answers, the favorite of three wins within 100" {
   var study = study_of("abc")
   run_spell(edit study, each(100, 1000), each(Miss.all))
-  if each(false, true) { study = json.decode<Study>(json.encode(study)) }
+  if each(false, true) { study = restored(study) }
   favorite = each("a", "b", "c")
   _ = run(edit study, 100, pair => favoring(favorite, pair))
   expect study.outright_winner() == favorite
@@ -46,7 +28,7 @@ test "after a spell with no answers, the favorite of three wins within 100" {
 test "an option that people go on skipping gets at most 20 of the first 60 questions" {
   var study = study_of("abcde"), about_e = 0
   _ = run(edit study, 60, pair => {
-    if pair.first != "e" and pair.second != "e" { return earlier_letter(pair) }
+    if not involves(pair, "e") { return earlier_letter(pair) }
     about_e += 1
     :skip
   })
@@ -71,7 +53,7 @@ test "a spell costs few answers, whenever it comes and however long it is" (
 
   answers = run(edit study, answers_before % 40, pair => by_habit(favorite, habits, pair))
   for at in 0..length { run_spell(edit study, 1, misses[at % 3]) }
-  if is_restored { study = json.decode<Study>(json.encode(study)) }
+  if is_restored { study = restored(study) }
   _ = run(edit study, usual * 3 / 2 - answers, pair => by_habit(favorite, habits, pair))
   expect study.outright_winner() == favorite
 }
@@ -84,7 +66,7 @@ fn position(pair: Pair) -> Int {
 
 // The favorite always wins. Each other pair has one answer, as if its earlier letter came first.
 fn by_habit(favorite: Str, habits: [Answer], pair: Pair) -> Answer {
-  if pair.first == favorite or pair.second == favorite { return favoring(favorite, pair) }
+  if involves(pair, favorite) { return favoring(favorite, pair) }
   match habits[position(pair)] {
     :first => earlier_letter(pair)
     :second => earlier_letter(Pair { first: pair.second, second: pair.first })
@@ -93,7 +75,7 @@ fn by_habit(favorite: Str, habits: [Answer], pair: Pair) -> Answer {
 }
 
 test "a study that an older version saved while one pair took every question recovers" {
-  var study = json.decode<Study>(
+  var study = json.decode_strict<Study>(
     `{"options":["a","b","c"],"confidence":0.95,"margin":0,"pairs":[[],`
       + `[{"wins":0,"losses":0,"ties":0,"skips":0,"showings":334}],`
       + `[{"wins":0,"losses":0,"ties":500,"skips":0,"showings":833},`
@@ -112,7 +94,7 @@ test "an option that stops getting answers is put off, whatever came before" {
   how = each(Miss.all)
   for _ in 0..60 {
     pair = study.next_pair() else break
-    if pair.first == broken or pair.second == broken {
+    if involves(pair, broken) {
       about_broken += 1
       miss(edit study, pair, how)
     } else {
@@ -127,7 +109,7 @@ test "an option that's mostly skipped gets less than an even share of the questi
   var study = study_of("abcde"), about_e = 0
   one_in = each(5, 10)
   _ = run(edit study, 60, pair => {
-    if pair.first != "e" and pair.second != "e" { return earlier_letter(pair) }
+    if not involves(pair, "e") { return earlier_letter(pair) }
     about_e += 1
     if about_e % one_in == 0 { earlier_letter(pair) } else { :skip }
   })

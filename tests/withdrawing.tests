@@ -1,48 +1,21 @@
 import json
-import pairwise { Answer, Outcome, Pair, Study, Tally, Verdict }
+import pairwise { Answer, Pair, Study, Tally }
 
-// A study of options with one-letter names. A result such as "ab" has a beat b by 20 to 0.
-fn study_with(letters: Str, results: Str, margin: F64 = 0.0) -> Study {
-  var study = Study.new(letters.char_list().map(letter => "{letter}"), margin: margin)
-  for names in results.words() { add(edit study, names, :first, 20) }
-  study
+import ./helpers {
+  add, ask, earlier_letter, involves, pair_of, restored, run, study_of, study_with, verdict,
 }
-
-// Adds answers about two options, such as "ab".
-fn add(edit study: Study, names: Str, answer: Answer, count: Int) {
-  for _ in 0..count {
-    study.report(Pair { first: names[..1], second: names[1..] }, answer)
-  }
-}
-
-// The next question, such as "ba".
-fn ask(edit study: Study) -> Text {
-  pair = study.next_pair() else return "none"
-  pair.first + pair.second
-}
-
-fn restored(study: Study) -> Study { json.decode<Study>(json.encode(study)) }
-
-fn verdict(option: Str, take outcome: Outcome) -> Verdict { Verdict { option, outcome } }
 
 test "a study that's held up by a skipped option settles once that's withdrawn" {
-  var study = study_with("abcde", "")
-  for _ in 0..300 {
-    pair = study.next_pair() else panic("e could still be the best")
-    is_skipped = pair.first == "e" or pair.second == "e"
-    study.report(
-      pair,
-      if is_skipped { :skip } else if pair.first < pair.second { :first } else { :second },
-    )
-  }
-
-  expect study.verdict().outcome == :unfinished
+  var study = study_of("abcde")
+  asked =
+    run(edit study, 300, pair => if involves(pair, "e") { :skip } else { earlier_letter(pair) })
+  expect asked == 300 and study.verdict().outcome == :unfinished
   study.withdraw("e")
   expect study.options == ["a", "b", "c", "d"] and study.next_pair() is none
   expect study.verdict() == verdict("a", :outright_winner)
 }
 
-fn circular_study() -> Study { study_with("abcd", "ab bc ca ad bd cd") }
+fn circular_study() -> Study { study_with("abcd", "ab bc ca ad bd cd", wins: 20) }
 
 test "withdrawing an option on a circle breaks it" {
   var study = circular_study()
@@ -60,11 +33,8 @@ test "withdrawing an option below a circle leaves it" {
 }
 
 fn study_without_its_winner() -> Study {
-  var study = study_with("abc", "ab ac")
-  for (answer, count) in [(Answer.first, 3), (:second, 1), (:tie, 2), (:skip, 1)] {
-    add(edit study, "bc", answer, count)
-  }
-
+  var study = study_with("abc", "ab ac", wins: 20)
+  add(edit study, "bc", Tally { wins: 3, losses: 1, ties: 2, skips: 1 })
   expect study.outright_winner() == "a"
   study.withdraw("a")
   study
@@ -78,9 +48,9 @@ test "withdrawing the winner unsettles a study, which keeps its other answers" {
 }
 
 test "a study keeps its margin, and a withdrawal can make an option good enough" {
-  var study = study_with("abcd", "ab", margin: 0.1)
-  add(edit study, "ac", :first, 500)
-  add(edit study, "ac", :second, 500)
+  var study = study_of("abcd", margin: 0.1)
+  add(edit study, "ab", Tally { wins: 20 })
+  add(edit study, "ac", Tally { wins: 500, losses: 500 })
   expect study.verdict() == verdict("a", :unfinished)
   study.withdraw("d")
   expect study.verdict() == verdict("a", :good_enough) and study.margin() == 0.1
@@ -99,7 +69,7 @@ test "a withdrawn name is unknown, the last two options stay, and a refusal chan
 }
 
 test "a pair's order goes on alternating, whichever option is withdrawn" {
-  var study = study_with("abcde", "")
+  var study = study_of("abcde")
   asked = List.filled_by(10, _ => ask(edit study))
   gone = study.options[each(0..5)]
   study.withdraw(gone)
@@ -109,12 +79,12 @@ test "a pair's order goes on alternating, whichever option is withdrawn" {
 }
 
 test "a confident win takes as many answers as it did before a withdrawal" {
-  var study = study_with("abcde", "")
-  add(edit study, "bd", :first, 14)
+  var study = study_of("abcde")
+  add(edit study, "bd", Tally { wins: 14 })
   for gone in ["a", "c", "e"] { study.withdraw(gone) }
   if each(false, true) { study = restored(study) }
   expect study.verdict() == verdict("b", :unfinished)
-  add(edit study, "bd", :first, 1)
+  add(edit study, "bd", Tally { wins: 1 })
   expect study.verdict() == verdict("b", :outright_winner)
 }
 
@@ -137,7 +107,7 @@ test "a study can be saved and restored between withdrawals" {
 type Step = ask_three | answer(u8, Answer) | withdraw(u8) | restore
 
 test "options can be withdrawn while several people have questions open" (steps: [Step]) {
-  var study = study_with("abcdef", ""), gone = List<Text>()
+  var study = study_of("abcdef"), gone = List<Text>()
   var open = List<Text>(), last_asked = Map<List<Char>, Text>()
   for step in steps {
     match step {
@@ -153,10 +123,10 @@ test "options can be withdrawn while several people have questions open" (steps:
         names = open.swap_remove(pick % open.size)
         if gone.any(name => names.contains(name)) {
           before = json.encode(study)
-          expect add(edit study, names, answer, 1) fails :unknown_option(_)
+          expect study.report(pair_of(names), answer) fails :unknown_option(_)
           expect json.encode(study) == before
         } else {
-          add(edit study, names, answer, 1)
+          study.report(pair_of(names), answer)
         }
       }
       :withdraw(pick) => {
