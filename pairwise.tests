@@ -227,30 +227,6 @@ test "the option with nothing against it meets the challenger that has come clos
   expect ask(edit study) is "cd" | "dc"
 }
 
-test "a pair that's skipped gives way to another" {
-  var study = study_of("abc")
-  study.report(pair("a", "b"), :skip)
-  expect ask(edit study) is not "ab" | "ba"
-}
-
-test "a pair that's mostly answered isn't put off by a few skips" {
-  var study = study_with("abc", "ac ca bc cb ac ca bc cb ab ba", wins: 2)
-  add(edit study, "ab", Tally { skips: 2 })
-  expect ask(edit study) is "ab" | "ba"  // It has been asked six times, and the others eight.
-}
-
-test "skipped pairs take turns again once they're under an eighth of the average" {
-  var study = study_of("abc")
-  for _ in 0..20 {
-    for other in ["a", "b"] { study.report(pair(other, "c"), :skip) }
-    add(edit study, "ab", Tally { ties: 20 })
-  }
-
-  expect ask(edit study) == "ab"
-  add(edit study, "ab", Tally { ties: 200 })
-  expect List.filled_by(4, _ => ask(edit study)) == ["ca", "bc", "ac", "cb"]
-}
-
 test "a rout counts against an option no more than any other confident loss" {
   // Each option has one loss, and a and c have lost by far more than b and d.
   var study = study_with("abcd", "ab bc cd da", wins: 30)

@@ -4,51 +4,26 @@
 import pairwise { Answer, Pair, Study }
 import random { Rng }
 
-// The options are listed in a random order, so that no test depends on where the best one is.
-fn new_study(option_count: Size, edit rng: Rng) -> Study {
-  var options = List.filled_by(option_count, number => "{number}")
-  rng.shuffle(edit options)
-  Study.new(options)
-}
+import ./helpers { involves, run }
+import ./people { choose, ladder, numbers, shuffled_study }
 
-fn number(name: Str) -> Int {
-  name.to_int() else panic("options are named by their numbers")
-}
-
-// Asks until the study is settled or the budget is spent, and returns the number of questions.
-fn run(edit study: Study, budget: Int, answer: fn(Int, Int) -> Answer) -> Int {
-  for asked in 0..budget {
-    pair = study.next_pair() else return asked
-    study.report(pair, answer(number(pair.first), number(pair.second)))
-  }
-
-  budget
-}
-
-fn choose(edit rng: Rng, chance_of_first: F64) -> Answer {
-  if rng.chance(chance_of_first) { :first } else { :second }
-}
-
-// A lower number is better, and wins about two times in three against the next one.
-fn ladder(first: Int, second: Int) -> F64 { 1.0 / (1.0 + (0.7 * F64(first - second)).exp()) }
-
-// The same, except that 2 beats 0, which makes a circle of the top three.
-fn circular(first: Int, second: Int) -> F64 {
-  match (first, second) {
+// A ladder, except that 2 beats 0, which makes a circle of the top three.
+fn circular(pair: Pair) -> F64 {
+  match numbers(pair) {
     (2, 0) => 0.75
     (0, 2) => 0.25
-    else => ladder(first, second)
+    else => ladder(pair)
   }
 }
 
 test "the best option is found, in under a third of the questions that taking turns needs" {
   var rng = random.new(1), chosen_total = 0, turns_total = 0
   for _ in 0..5 {
-    var study = new_study(10, edit rng)
-    chosen_total += run(edit study, 5000, (a, b) => choose(edit rng, ladder(a, b)))
+    var study = shuffled_study(10, edit rng)
+    chosen_total += run(edit study, 5000, pair => choose(edit rng, ladder(pair)))
     expect study.outright_winner() == "0"
 
-    var turns = new_study(10, edit rng)
+    var turns = shuffled_study(10, edit rng)
     while not turns.is_settled() {
       for a in 0..10 {
         for b in 0..a {
@@ -56,7 +31,8 @@ test "the best option is found, in under a third of the questions that taking tu
             continue
           }
 
-          turns.report(Pair { first: "{a}", second: "{b}" }, choose(edit rng, ladder(a, b)))
+          pair = Pair { first: "{a}", second: "{b}" }
+          turns.report(pair, choose(edit rng, ladder(pair)))
           turns_total += 1
         }
       }
@@ -67,8 +43,8 @@ test "the best option is found, in under a third of the questions that taking tu
 }
 
 test "a circle at the top is found, and nobody is called the outright winner" {
-  var rng = random.new(each(0..5)), study = new_study(6, edit rng)
-  _ = run(edit study, 5000, (a, b) => choose(edit rng, circular(a, b)))
+  var rng = random.new(each(0..5)), study = shuffled_study(6, edit rng)
+  _ = run(edit study, 5000, pair => choose(edit rng, circular(pair)))
   expect study.is_settled() and study.outright_winner() is none
   expect study.circles().map(circle => circle.options.sorted()) == [["0", "1", "2"]]
 }
@@ -76,8 +52,8 @@ test "a circle at the top is found, and nobody is called the outright winner" {
 test "equal options seldom produce a winner, though the study is checked after every answer" {
   var rng = random.new(1), false_winners = 0
   for _ in 0..200 {
-    var study = new_study(2, edit rng)
-    if run(edit study, 300, (_, _) => choose(edit rng, 0.5)) < 300 { false_winners += 1 }
+    var study = shuffled_study(2, edit rng)
+    if run(edit study, 300, _ => choose(edit rng, 0.5)) < 300 { false_winners += 1 }
   }
 
   expect false_winners <= 10  // That's 5% of the studies.
@@ -88,11 +64,11 @@ fn is_ever_wrong(
   edit study: Study,
   edit rng: Rng,
   chance_of_ties: F64,
-  tastes: fn(Int, Int) -> F64,
+  tastes: fn(Pair) -> F64,
 ) -> Bool {
   for _ in 0..1000 {
     pair = study.next_pair() else break
-    chance = tastes(number(pair.first), number(pair.second))
+    chance = tastes(pair)
     study.report(
       pair,
       if rng.chance(0.05) {
@@ -117,11 +93,11 @@ test "at most 5% of the studies of six options ever have a wrong bound" {
   (are_equal, chance_of_ties) = each((true, 0.0), (false, 0.1), (false, 0.9))
   var rng = random.new(1), wrong_studies = 0
   for _ in 0..200 {
-    var study = new_study(6, edit rng)
-    if is_ever_wrong(edit study, edit rng, chance_of_ties, (a, b) => if are_equal {
+    var study = shuffled_study(6, edit rng)
+    if is_ever_wrong(edit study, edit rng, chance_of_ties, pair => if are_equal {
       0.5
     } else {
-      circular(a, b)
+      circular(pair)
     }) {
       wrong_studies += 1
     }
@@ -131,17 +107,18 @@ test "at most 5% of the studies of six options ever have a wrong bound" {
 }
 
 test "someone who always picks the same side makes no winner" {
-  var rng = random.new(1), study = new_study(4, edit rng)
+  var rng = random.new(1), study = shuffled_study(4, edit rng)
   side = each(Answer.first, Answer.second)
-  expect run(edit study, 1000, (_, _) => side) == 1000
+  expect run(edit study, 1000, _ => side) == 1000
   expect study.outright_winner() is none and study.circles() == []
 }
 
 test "an unbeaten option that only ties doesn't hide one that beats more" {
-  var rng = random.new(each(0..3)), study = new_study(6, edit rng)
+  var rng = random.new(each(0..3)), study = shuffled_study(6, edit rng)
 
   // Option 0 beats 1 and ties with the rest, while 1 beats four options.
-  _ = run(edit study, 600, (a, b) => {
+  _ = run(edit study, 600, pair => {
+    (a, b) = numbers(pair)
     if min(a, b) == 0 and max(a, b) > 1 { :tie } else if a < b { :first } else { :second }
   })
 
@@ -152,33 +129,27 @@ test "an unbeaten option that only ties doesn't hide one that beats more" {
 // Such a study never settles, since the skipped option could still be the best. So once the others
 // are sorted out, every question is about that one.
 test "an option that's always skipped takes few questions while there are others to ask" {
-  var rng = random.new(each(0..3)), study = new_study(6, edit rng)
+  var rng = random.new(each(0..3)), study = shuffled_study(6, edit rng)
   var skips = 0, skips_before_last_answer = 0
-  _ = run(edit study, 2000, (a, b) => {
-    if a == 5 or b == 5 {
+  _ = run(edit study, 2000, pair => {
+    if involves(pair, "5") {
       skips += 1
       return :skip
     }
 
     skips_before_last_answer = skips
-    choose(edit rng, circular(a, b))
+    choose(edit rng, circular(pair))
   })
 
   expect skips_before_last_answer < 90
   expect study.circles().size == 1 and not study.is_settled()
 }
 
-test "the best option is found after a spell in which every question was skipped" {
-  var study = Study.new(["1", "2", "0"])
-  _ = run(edit study, 60, (_, _) => :skip)
-  _ = run(edit study, 1000, (a, b) => if a == 0 { :first } else if b == 0 { :second } else { :tie })
-  expect study.outright_winner() == "0"
-}
-
 test "an option that's mildly preferred to all isn't held up by two others that tie" {
   set_time_limit(120s)
-  var rng = random.new(1), study = new_study(12, edit rng)
-  _ = run(edit study, 100_000, (a, b) => {
+  var rng = random.new(1), study = shuffled_study(12, edit rng)
+  _ = run(edit study, 100_000, pair => {
+    (a, b) = numbers(pair)
     is_tie = match (min(a, b), max(a, b)) {
       (0, _) => rng.chance(0.88)
       (1, 2) => true
@@ -191,38 +162,17 @@ test "an option that's mildly preferred to all isn't held up by two others that 
   expect study.outright_winner() == "0"
 }
 
-type Spell = Int where 0 <= it <= 40
-
-test "an outright winner is found, whatever came first and whatever is said of the rest" (
-  seed: u32,
-  spell: Spell,
-  during_spell: Answer?,
-  about_the_rest: [Answer; 3],
-) {
-  var rng = random.new(seed), study = new_study(4, edit rng)
-  for _ in 0..6 * spell {
-    pair = study.next_pair() else break
-    if during_spell is some(answer) { study.report(pair, answer) }
-  }
-
-  // That's 16 times the questions that it would take to ask about each pair in turn.
-  _ = run(edit study, 16 * 6 * (spell + 30), (a, b) => {
-    if a == 0 { :first } else if b == 0 { :second } else { about_the_rest[a + b - 3] }
-  })
-
-  expect study.outright_winner() == "0"
-}
-
 test "with a margin, a study ends, whatever each pair's answers are" (
   seed: u32,
   habits: [[Answer; 3]; 6],
 ) {
   set_time_limit(120s)
-  var rng = random.new(seed), study = new_study(4, edit rng)
+  var rng = random.new(seed), study = shuffled_study(4, edit rng)
   study.set_margin(0.3)
 
   // No pair can need 200 answers at this margin. A skip in a pair's habits stands for a coin toss.
-  _ = run(edit study, 6 * 200, (a, b) => {
+  _ = run(edit study, 6 * 200, pair => {
+    (a, b) = numbers(pair)
     match habits[max(a, b) * (max(a, b) - 1) / 2 + min(a, b)][rng.below(3)] {
       :first => if a < b { :first } else { :second }
       :second => if a < b { :second } else { :first }
@@ -239,7 +189,7 @@ test "an option that's right on the bar is seldom called good enough" {
   (win, tie) = each((0.3, 0.0), (0.15, 0.3), (0.0, 0.6))
   var rng = random.new(1), wrong_studies = 0
   for _ in 0..200 {
-    var study = new_study(2, edit rng)
+    var study = shuffled_study(2, edit rng)
     study.set_margin(0.2)
     for _ in 0..150 {
       draw = rng.float()
@@ -257,14 +207,15 @@ test "an option that's right on the bar is seldom called good enough" {
 
 test "studies of eight similar options end, though several people answer at once" {
   set_time_limit(120s)
-  var rng = random.new(each(0..3)), study = new_study(8, edit rng), open = List<Pair>()
+  var rng = random.new(each(0..3)), study = shuffled_study(8, edit rng), open = List<Pair>()
   study.set_margin(0.2)
   for _ in 0..5000 {
     open.push(study.next_pair() else break)
     if open.size < 8 { continue }
 
     done = open.swap_remove(rng.below(open.size))
-    chance = 0.5 + 0.01 * F64(number(done.second) - number(done.first))
+    (a, b) = numbers(done)
+    chance = 0.5 + 0.01 * F64(b - a)
     study.report(done, if rng.chance(0.3) { :tie } else { choose(edit rng, chance) })
   }
 
@@ -272,29 +223,29 @@ test "studies of eight similar options end, though several people answer at once
 }
 
 test "an option that's always skipped keeps a study from ending, whatever the margin" {
-  var rng = random.new(1), study = new_study(3, edit rng)
+  var rng = random.new(1), study = shuffled_study(3, edit rng)
   study.set_margin(each(0.1, 0.49))
-  expect run(edit study, 1000, (a, b) => if max(a, b) == 2 { :skip } else { :tie }) == 1000
+  expect run(edit study, 1000, pair => if involves(pair, "2") { :skip } else { :tie }) == 1000
 }
 
 test "a study with an option that's always skipped ends once that's withdrawn" {
-  var rng = random.new(each(0..5)), study = new_study(5, edit rng)
-  broken = each(0, 4)
-  asked = run(edit study, 300, (a, b) => {
-    if a == broken or b == broken { :skip } else { choose(edit rng, ladder(a, b)) }
+  var rng = random.new(each(0..5)), study = shuffled_study(5, edit rng)
+  broken = each("0", "4")
+  asked = run(edit study, 300, pair => {
+    if involves(pair, broken) { :skip } else { choose(edit rng, ladder(pair)) }
   })
 
   expect asked == 300
-  study.withdraw("{broken}")
-  _ = run(edit study, 5000, (a, b) => choose(edit rng, ladder(a, b)))
-  expect study.outright_winner() == if broken == 0 { "1" } else { "0" }
+  study.withdraw(broken)
+  _ = run(edit study, 5000, pair => choose(edit rng, ladder(pair)))
+  expect study.outright_winner() == if broken == "0" { "1" } else { "0" }
 }
 
 test "equal options seldom produce a winner, though all but the luckiest pair are withdrawn" {
   set_time_limit(120s)
   var rng = random.new(1), false_winners = 0
   for _ in 0..200 {
-    var study = new_study(12, edit rng), pairs = List<Pair>()
+    var study = shuffled_study(12, edit rng), pairs = List<Pair>()
     for a in 0..12 {
       for b in 0..a { pairs.push(Pair { first: "{a}", second: "{b}" }) }
     }
@@ -316,30 +267,30 @@ test "equal options seldom produce a winner, though all but the luckiest pair ar
 }
 
 test "the best option is found despite ties, skips and a liking for the first side" {
-  var rng = random.new(each(0..3)), study = new_study(5, edit rng)
-  _ = run(edit study, 20_000, (a, b) => match rng.below(10) {
+  var rng = random.new(each(0..3)), study = shuffled_study(5, edit rng)
+  _ = run(edit study, 20_000, pair => match rng.below(10) {
     0 | 1 => :tie
     2 | 3 => :skip
     4 => :first
-    else => choose(edit rng, ladder(a, b))
+    else => choose(edit rng, ladder(pair))
   })
 
   expect study.outright_winner() == "0"
 }
 
 test "eight people can have questions open at once, and answer in any order or never" {
-  var rng = random.new(each(0..3)), study = new_study(5, edit rng)
+  var rng = random.new(each(0..3)), study = shuffled_study(5, edit rng)
   var open = List<Pair>(), last_shown = Map<(Int, Int), Pair>(), answered = 0
   for _ in 0..5000 {
     pair = study.next_pair() else break
-    (a, b) = (number(pair.first), number(pair.second))
+    (a, b) = numbers(pair)
     expect last_shown.put((min(a, b), max(a, b)), pair) != pair
     open.push(pair)
     if open.size < 8 { continue }
 
     done = open.swap_remove(rng.below(open.size))
     if rng.chance(0.1) { continue }
-    study.report(done, choose(edit rng, ladder(number(done.first), number(done.second))))
+    study.report(done, choose(edit rng, ladder(done)))
     answered += 1
   }
 

@@ -1,9 +1,13 @@
-// Runs studies in which questions are skipped or never answered. Options have one-letter names.
+// Runs studies in which questions are skipped or never answered.
 
 import json
-import pairwise { Answer, Pair, Study }
+import pairwise { Answer, Pair, Study, Tally }
+import random
 
-import ./helpers { earlier_letter, favoring, involves, restored, run, study_of }
+import ./helpers {
+  add, ask, earlier_letter, favoring, involves, pair_of, restored, run, study_of, study_with,
+}
+import ./people { numbers, shuffled_study }
 
 // What becomes of a question that gets no answer.
 type Miss = left | skipped
@@ -14,6 +18,60 @@ fn miss(edit study: Study, pair: Pair, how: Miss) {
 
 fn run_spell(edit study: Study, length: Int, how: Miss) {
   for _ in 0..length { miss(edit study, study.next_pair() else break, how) }
+}
+
+test "a pair that's skipped gives way to another" {
+  var study = study_of("abc")
+  study.report(pair_of("ab"), :skip)
+  expect ask(edit study) is not "ab" | "ba"
+}
+
+test "a pair that's mostly answered isn't put off by a few skips" {
+  var study = study_with("abc", "ac ca bc cb ac ca bc cb ab ba", wins: 2)
+  add(edit study, "ab", Tally { skips: 2 })
+  expect ask(edit study) is "ab" | "ba"  // It has been asked six times, and the others eight.
+}
+
+test "skipped pairs take turns again once they're under an eighth of the average" {
+  var study = study_of("abc")
+  for _ in 0..20 {
+    add(edit study, "ac bc", Tally { skips: 1 })
+    add(edit study, "ab", Tally { ties: 20 })
+  }
+
+  expect ask(edit study) == "ab"
+  add(edit study, "ab", Tally { ties: 200 })
+  expect List.filled_by(4, _ => ask(edit study)) == ["ca", "bc", "ac", "cb"]
+}
+
+test "the best option is found after a spell in which every question was skipped" {
+  var study = study_of("bca")
+  run_spell(edit study, 60, :skipped)
+  _ = run(edit study, 1000, pair => favoring("a", pair))
+  expect study.outright_winner() == "a"
+}
+
+type Spell = Int where 0 <= it <= 40
+
+test "an outright winner is found, whatever came first and whatever is said of the rest" (
+  seed: u32,
+  spell: Spell,
+  during_spell: Answer?,
+  about_the_rest: [Answer; 3],
+) {
+  var rng = random.new(seed), study = shuffled_study(4, edit rng)
+  for _ in 0..6 * spell {
+    pair = study.next_pair() else break
+    if during_spell is some(answer) { study.report(pair, answer) }
+  }
+
+  // That's 16 times the questions that it would take to ask about each pair in turn.
+  _ = run(edit study, 16 * 6 * (spell + 30), pair => {
+    (a, b) = numbers(pair)
+    if involves(pair, "0") { favoring("0", pair) } else { about_the_rest[a + b - 3] }
+  })
+
+  expect study.outright_winner() == "0"
 }
 
 test "after a spell with no answers, the favorite of three wins within 100" {

@@ -1,8 +1,9 @@
-// Counts the answers that studies need on a ladder, where the odds of preferring an option double
-// with each rung that it stands higher. Options are named by their rungs, and 0 is the top.
+// Counts the answers that studies need on a ladder, when some of the questions are missed.
+// test/ladders.sh builds and runs it.
 
-import pairwise { Pair, Study }
 import random { Rng }
+
+import ../people { choose, ladder, shuffled_study }
 
 const study_count = 41
 
@@ -30,16 +31,8 @@ fn Period.covers(self, answers: Int) -> Bool {
   }
 }
 
-fn rung(name: Str) -> Int { name.to_int() else panic("options are named by their rungs") }
-
-fn chance_of_first(pair: Pair) -> F64 {
-  1.0 / (1.0 + 2.0.pow(F64(rung(pair.first) - rung(pair.second))))
-}
-
 fn answers_needed(audience: Audience, edit rng: Rng) -> Int {
-  var options = List.filled_by(audience.option_count, number => "{number}")
-  rng.shuffle(edit options)
-  var study = Study.new(options, margin: audience.margin), answers = 0
+  var study = shuffled_study(audience.option_count, edit rng, audience.margin), answers = 0
   for _ in 0..audience.spell { _ = study.next_pair() }
   loop {
     pair = study.next_pair() else return answers
@@ -48,7 +41,7 @@ fn answers_needed(audience: Audience, edit rng: Rng) -> Int {
       continue
     }
 
-    study.report(pair, if rng.chance(chance_of_first(pair)) { :first } else { :second })
+    study.report(pair, choose(edit rng, ladder(pair)))
     answers += 1
   }
 }
