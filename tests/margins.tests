@@ -183,3 +183,20 @@ test "no clear winner names every option that confidently beats the recommended 
   add(edit study, "ab", Tally { wins: 20 })
   expect study.verdict() == verdict("a", :no_clear_winner(["d", "e"]))
 }
+
+test "with no margin, a tie between options that aren't the best can keep a study going" {
+  var study = study_of("abcd")
+  preferences = ["ab", "ac", "da"]
+  asked = run(edit study, 2000, pair => {
+    if preferences.has(pair.first + pair.second) { return :first }
+    if preferences.has(pair.second + pair.first) { :second } else { :tie }
+  })
+
+  expect asked == 2000 and study.verdict() == verdict("a", :unfinished)
+
+  // A margin ends it with no clear winner, though another option is good enough.
+  study.set_margin(0.1)
+  expect ask(edit study) == "none" and study.verdict() == verdict("a", :no_clear_winner(["d"]))
+  expect study.standings().map(row => row.option) == ["a", "d", "b", "c"]
+  expect study.standings().map(row => row.is_good_enough) == [false, true, false, false]
+}

@@ -1,7 +1,7 @@
 import json
 import pairwise { Answer, Pair, Study, Tally }
 
-import ./helpers { restored }
+import ./helpers { add, ask, restored, study_of, study_with, verdict }
 
 const sample = `{"options":["warm","flat"],"confidence":0.9,"margin":0.25,"pairs":[[],[`
   + `{"wins":1,"losses":2,"ties":0,"skips":1,"showings":1}]]}`
@@ -96,6 +96,40 @@ test "the saved form with misses stays as it is" {
   expect json.encode(json.decode_strict<Study>(missed_sample)) == missed_sample
 }
 
+test "a pair's saved showings keep the order that its reports left it in" {
+  (wins, question, saved) = each(
+    (1, "ba", `{"wins":1,"losses":0,"ties":0,"skips":0,"showings":2}`),
+    (
+      2,
+      "ab",
+      `{"wins":2,"losses":0,"ties":0,"skips":0,"showings":1,`
+        + `"misses":{"streak":1,"recent":1,"overcome":0}}`,
+    ),
+  )
+
+  var study = study_with("ab", "ab", wins)
+  expect ask(edit study) == question
+  expect json.encode(study)
+    == `{"options":["a","b"],"confidence":0.95,"margin":0,"pairs":[[],[` + saved + "]]}"
+}
+
+test "a pair's misses are saved as they stand, after another pair's answer and after its own" {
+  var study = study_of("abc")
+  add(edit study, "ac", Tally { skips: 3 })
+  add(edit study, "ab", Tally { ties: 1 })
+  add(edit study, "ac", Tally { skips: 2 })
+  expect json.encode(study).contains(
+    `],[{"wins":0,"losses":0,"ties":0,"skips":5,"showings":0,`
+      + `"misses":{"streak":2,"recent":2,"overcome":0}},`
+  )
+
+  add(edit study, "ac", Tally { wins: 1 })
+  expect json.encode(study).contains(
+    `],[{"wins":1,"losses":0,"ties":0,"skips":5,"showings":0,`
+      + `"misses":{"streak":0,"recent":0,"overcome":1}},`
+  )
+}
+
 test "damaged misses are refused" {
   (good, bad) = each(
     (`"streak"`, `"steak"`),
@@ -160,6 +194,15 @@ test "a save with an unknown field is refused, wherever it is" {
     damaged = text[..at + 1] + damage + text[at + 1..]
     expect json.decode_strict<Study>(damaged) fails json.Error { .. }
   }
+}
+
+test "a save whose start is null loads as if it had none" {
+  text = `{"options":["b","d"],"confidence":0.95,"margin":0,"start":null,"pairs":[[],[`
+    + `{"wins":12,"losses":0,"ties":0,"skips":0,"showings":0}]]}`
+
+  study = json.decode_strict<Study>(text)
+  expect study.verdict() == verdict("b", :outright_winner)
+  expect json.encode(study) == text.replace(`"start":null,`, "")
 }
 
 test "a damaged start is refused" {

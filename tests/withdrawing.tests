@@ -15,6 +15,15 @@ test "a study that's held up by a skipped option settles once that's withdrawn" 
   expect study.verdict() == verdict("a", :outright_winner)
 }
 
+test "one pair that's always skipped keeps a study going, until one of its options is withdrawn" {
+  var study = study_of("abc", margin: 0.2)
+  asked =
+    run(edit study, 1000, pair => if involves(pair, "c") { earlier_letter(pair) } else { :skip })
+  expect asked == 1000 and study.verdict() == verdict("a", :unfinished)
+  study.withdraw("b")
+  expect ask(edit study) == "none" and study.verdict() == verdict("a", :outright_winner)
+}
+
 fn circular_study() -> Study { study_with("abcd", "ab bc ca ad bd cd", wins: 20) }
 
 test "withdrawing an option on a circle breaks it" {
@@ -76,6 +85,12 @@ test "a pair's order goes on alternating, whichever option is withdrawn" {
   if each(false, true) { study = restored(study) }
   expected = asked.filter(names => not names.contains(gone)).map(names => names[1..] + names[..1])
   expect List.filled_by(6, _ => ask(edit study)).sorted() == expected.sorted()
+}
+
+test "a pair starts in the order that it would have had with no withdrawal" {
+  var study = study_of("abcde")
+  for gone in ["b", "d"] { study.withdraw(gone) }
+  expect List.filled_by(6, _ => ask(edit study)) == ["ca", "ea", "ec", "ac", "ae", "ce"]
 }
 
 test "a confident win takes as many answers as it did before a withdrawal" {
