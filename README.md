@@ -152,8 +152,8 @@ The **champion** is an option that could still beat the most others, and has lit
 it. Its **challenger** is an opponent in an open pair that has a good chance against it and has
 seldom been asked about.
 
-A pair's **question count** is its answers, plus its showings and skips since the last of them,
-which are its **misses**. A **spell** runs from one answer in the study to the next, and once it's
+A pair's **attention** is its answers, plus its showings and skips since the last of them,
+which are its **misses**. A **round** runs from one answer in the study to the next, and once it's
 over, a pair's misses in it count as one. So open questions are spread over the pairs, but a crawler
 or an outage leaves almost no trace.
 
@@ -162,7 +162,7 @@ every pair, the less a miss means, so visitors who leave at random cost few answ
 
 No open pair is dropped. A pair **could matter** if it's open, and one of its options has more
 others that haven't confidently beaten it than any option has confident wins. If one of those falls
-below about an eighth of their average question count, it's asked next.
+below about an eighth of their average attention, it's asked next.
 
 Time and memory grow with the square of the number of options. Choosing a pair takes about 1 ms with
 100 options, and 0.17 s with 1,000. The standings take up to 0.3 s with 1,000, and a withdrawal a
@@ -223,10 +223,10 @@ Two gaps apply to all of these rules:
   for each before the next is drawn. A report moves its own pair's order on until that pair is first
   handed out, and no order after that.
 - No pair is asked about without limit while one that could matter waits. What's proved is a loose
-  limit on the study's own counts: with n options, if a pair that could matter has a question count
+  limit on the study's own counts: with n options, if a pair that could matter has an attention
   of k, `next_pair` returns one whose count is under 8n²(k + 1). Each showing and each skip adds one
   to its own pair's count and no other. An answer clears its own pair's misses, and leaves each
-  other pair one miss for the spell, if it had any. That these together give every such pair its
+  other pair one miss for the round, if it had any. That these together give every such pair its
   turn is only tested, and so is how soon a winner is found.
 
 **Withdrawing**
@@ -262,7 +262,7 @@ Two gaps apply to all of these rules:
   An outright winner is found when it's only mildly preferred. Questions that are open at once are
   spread over the pairs, whatever was reported before.
 - That missed questions cost few answers. The simulated studies need at most 1.5 times their usual
-  answers after one spell of up to 2,000, and their median is within that too if up to 95% of the
+  answers after one outage of up to 2,000, and their median is within that too if up to 95% of the
   questions are dropped at random. An option that goes on being skipped or left unanswered is put
   off.
 - That a study carries on from its JSON as it would have, with the same bounds and questions, and
@@ -278,5 +278,5 @@ study panic. `stet add` counts these without reading the claims:
 | What it reports | Can a caller reach it? |
 |-|-|
 | A call of `panic` in `Ledger.entry` | No. That's proved for each call in the table above, and for turning a study into its saved form and back. |
-| A call of `panic` in `Misses.end_streak`, and 8 unproved guards | Only by counting past 2^56. They add to a pair's wins, losses, ties, skips, showings or misses, or to the study's spells. A restored count is at most 2^53, so it would take over 10^16 more calls. |
+| A call of `panic` in `Misses.end_streak`, and 8 unproved guards | Only by counting past 2^56. They add to a pair's wins, losses, ties, skips, showings or misses, or to the study's rounds. A restored count is at most 2^53, so it would take over 10^16 more calls. |
 | 3 loops that may not terminate | No. They're in the search for circles, and each call in the table above is proved to end. |

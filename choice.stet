@@ -1,5 +1,6 @@
 // Chooses the next two options to compare: a promising champion, and its most informative
-// challenger. Promise and information are both logarithms, so adding them multiplies their weights.
+// challenger, unless people seem reluctant to answer about them. Promise, information and
+// reluctance are all logarithms, so adding or subtracting them multiplies or divides their weights.
 
 import ./bounds { luck }
 import ./ledger { Ledger }
@@ -12,15 +13,16 @@ const cost_of_a_loss = 7.0
 // A pair begins to count against an option when its upper bound falls this close to the bar.
 const narrow_hope = 0.25
 
-// A duel is neglected once the average one has been asked this many times as often. In simulations,
-// 8 added about 3% to the questions of an ordinary study, and 4 added about 10%.
+// A duel is neglected once the average one has had this many times its attention. In simulations, 8
+// added about 3% to the questions of an ordinary study, and 4 added about 10%.
 const neglect_ratio = 8
 
-// A pair that has had this many answers isn't put off by as many misses.
-const free_misses = 2
+// Each of a pair's answers excuses one of its misses, up to this many, since it shows that people
+// are willing to compare the two.
+const max_excused_misses = 2
 
 // A miss's weight is the answer rate to this power. In simulations, 3 wasted answers after several
-// spells, and 5 was slow to put off an option that's always skipped.
+// outages, and 5 was slow to put off an option that's always skipped.
 const patience = 4
 
 pub data Duel { champion: Int, challenger: Int }
@@ -44,9 +46,9 @@ pub fn next_duel(ledger: Ledger) -> Duel? {
     every champion in 0..ledger.size() {
       every challenger in 0..ledger.size() {
         if could_matter(ledger, champion, challenger) {
-          question_count(ledger, duel)
+          duel.attention(ledger)
             < 8 * ledger.size() * ledger.size()
-              * (question_count(ledger, Duel { champion, challenger }) + 1)
+              * (Duel { champion, challenger }.attention(ledger) + 1)
         }
       }
     }
@@ -63,7 +65,10 @@ pub fn next_duel(ledger: Ledger) -> Duel? {
   promises = promises_of(ledger)
   miss_weight = answer_rate(ledger).powi(patience)
   duels.max_by(duel => {
-    promises[duel.champion] + information(ledger, duel.champion, duel.challenger, miss_weight)
+    Duel { champion, challenger } = duel
+    worth = information(ledger, champion, challenger)
+      - reluctance(ledger, champion, challenger, miss_weight)
+    promises[champion] + worth
   })
 }
 
@@ -101,25 +106,23 @@ fn open_duels(ledger: Ledger, scores: [Score]) -> List<Duel> {
   duels
 }
 
-// The duel that has been asked least, if it would be neglected even after one more question.
+// The duel with the least attention, if it would be neglected even after one more question.
 // Doubts and skips can make its weight so small that a tied pair, which may never close, would
 // otherwise take every question.
 fn neglected_duel(ledger: Ledger, duels: [Duel]) -> Duel? {
   proved require every duel in duels { ledger.is_pair(duel.champion, duel.challenger) }
 
   claim if result is some(chosen) {
-    duels.has(chosen) and every duel in duels {
-      question_count(ledger, chosen) <= question_count(ledger, duel)
-    }
+    duels.has(chosen) and every duel in duels { chosen.attention(ledger) <= duel.attention(ledger) }
   } else {
     every a in duels {
       every b in duels {
-        question_count(ledger, a) < 8 * duels.size * (question_count(ledger, b) + 1)
+        a.attention(ledger) < 8 * duels.size * (b.attention(ledger) + 1)
       }
     }
   }
 
-  counts = duels.map(duel => times_asked(ledger, duel.champion, duel.challenger))
+  counts = duels.map(duel => attention(ledger, duel.champion, duel.challenger))
   least = try counts.find_min_by(count => count)
   total = counts.sum(count => i128(count))
   if i128(counts[least] + 1) * neglect_ratio * duels.size <= total { duels[least] } else { none }
@@ -155,7 +158,7 @@ fn doubt(ledger: Ledger, option: Int, other: Int) -> F64 {
   max(losing, tying).clamp(0.0, 1.0)
 }
 
-// About how likely a pair is to be answered in a spell in which it's asked. Each pair counts by its
+// About how likely a pair is to be answered in a round in which it's asked. Each pair counts by its
 // answers, so one that people avoid can't make its own misses look ordinary.
 fn answer_rate(ledger: Ledger) -> F64 {
   var rates = 1.0, weights = 1.0
@@ -171,23 +174,27 @@ fn answer_rate(ledger: Ledger) -> F64 {
   rates / weights
 }
 
-// A question tells more the likelier the challenger is to win, and the less it has been asked.
-fn information(ledger: Ledger, champion: Int, challenger: Int, miss_weight: F64) -> F64 {
+// A question tells more the likelier the challenger is to win, and the less attention it has had.
+fn information(ledger: Ledger, champion: Int, challenger: Int) -> F64 {
   require ledger.is_pair(champion, challenger)
 
-  // A pair that keeps going unanswered is put off for longer each time. But where that happens to
-  // every pair it's only bad luck, and a miss has little weight.
-  tally = ledger.tally(challenger, champion)
-  misses = F64(ledger.misses(champion, challenger).count()) * miss_weight
-  reluctance = max(misses - F64(min(tally.answers(), free_misses)), 0.0)
-
-  questions = F64(times_asked(ledger, champion, challenger))
-  (tally.estimate() / (questions + 1.0)).ln() - reluctance
+  chance = ledger.tally(challenger, champion).estimate()
+  (chance / (F64(attention(ledger, champion, challenger)) + 1.0)).ln()
 }
 
-// A pair's answers, and the misses that still count. Every showing adds to this before it's
-// answered, so that people who ask at once get different pairs.
-fn times_asked(ledger: Ledger, a: Int, b: Int) -> Int {
+// A pair that keeps going unanswered is put off for longer each time. But where that happens to
+// every pair it's only bad luck, and a miss has little weight.
+fn reluctance(ledger: Ledger, a: Int, b: Int, miss_weight: F64) -> F64 {
+  require ledger.is_pair(a, b)
+
+  misses = F64(ledger.misses(a, b).count()) * miss_weight
+  excused = min(ledger.tally(a, b).answers(), max_excused_misses)
+  max(misses - F64(excused), 0.0)
+}
+
+// The attention that a pair has had is its answers, and the misses that still count. Every showing
+// adds to it, so that people who ask at once get different pairs. It falls as misses are forgotten.
+fn attention(ledger: Ledger, a: Int, b: Int) -> Int {
   require ledger.is_pair(a, b)
 
   ledger.tally(a, b).answers() + ledger.misses(a, b).count()
@@ -201,10 +208,6 @@ pub spec fn could_matter(ledger: Ledger, champion: Int, challenger: Int) -> Bool
   }
 }
 
-pub spec fn question_count(ledger: Ledger, duel: Duel) -> Int {
-  if ledger.is_pair(duel.champion, duel.challenger) {
-    times_asked(ledger, duel.champion, duel.challenger)
-  } else {
-    0
-  }
+pub spec fn Duel.attention(self, ledger: Ledger) -> Int {
+  if ledger.is_pair(@champion, @challenger) { attention(ledger, @champion, @challenger) } else { 0 }
 }

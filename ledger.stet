@@ -7,12 +7,12 @@ import ./tally { Answer, Tally }
 // A chance of being preferred that's less than this far below 0.5 is as good as even.
 pub type Margin = F64 where 0.0 <= it < 0.5, "must be at least 0 and less than 0.5"
 
-// The misses are as they stood in that spell, so that an answer needn't visit every pair to end it.
+// The misses are as they stood in that round, so that an answer needn't visit every pair to end it.
 type Entry {
   tally: Tally = Tally {},
   showings: Size = 0,
   misses: Misses = no_misses,
-  spell: Size = 0,
+  round: Size = 0,
 }
 
 // How many options a study began with, and where those that are left stood among them. The bounds
@@ -28,8 +28,8 @@ pub fn Start.new(option_count: Size) -> Start {
 // `rows[higher][lower]`, as `lower` sees it.
 pub type Ledger {
   rows: List<List<Entry>>,
-  // The present spell's number. Each answer starts another.
-  spell: Size,
+  // The present round's number. Each answer starts another.
+  round: Size,
   pub readonly start: Start,
   pub readonly confidence: Confidence,
   pub readonly evidence: F64,
@@ -37,7 +37,7 @@ pub type Ledger {
 }
   claim every higher, row in @rows { row.size == higher }
   claim every row in @rows {
-    every entry in row { entry.spell <= @spell }
+    every entry in row { entry.round <= @round }
   }
 
   claim @start.is_start_of(@rows.size)
@@ -54,7 +54,7 @@ pub fn Ledger.from_start(take start: Start, confidence: Confidence, margin: Marg
 
   Ledger {
     rows: List.filled_by(start.places.size, higher => List.filled(higher, Entry {})),
-    spell: 0,
+    round: 0,
     evidence: evidence_needed(confidence, start.option_count),
     start,
     confidence,
@@ -96,7 +96,7 @@ pub fn Ledger.misses(self, a: Int, b: Int) -> Misses {
   require @is_pair(a, b)
 
   entry = @entry(a, b)
-  if entry.spell == @spell { entry.misses } else { Misses { ..entry.misses, recent: 0 } }
+  if entry.round == @round { entry.misses } else { Misses { ..entry.misses, recent: 0 } }
 }
 
 pub fn Ledger.bounds(self, option: Int, other: Int) -> Bounds {
@@ -155,7 +155,7 @@ pub fn Ledger.record(edit self, first: Int, second: Int, answer: Answer) {
     @count_miss(first, second)
   } else {
     @entry(first, second).misses.end_streak()
-    @end_spell()
+    @end_round()
   }
 }
 
@@ -165,10 +165,10 @@ fn Ledger.count_miss(edit self, a: Int, b: Int) {
   var misses = @misses(a, b)
   misses.add()
   @entry(a, b).misses = misses
-  @entry(a, b).spell = @spell
+  @entry(a, b).round = @round
 }
 
-fn Ledger.end_spell(edit self) { @spell += 1 }
+fn Ledger.end_round(edit self) { @round += 1 }
 
 // Whether `option` is to be shown first, the next time that it's shown with `other`. The options'
 // starting places decide who starts, so that each option starts first in about half of its pairs.
@@ -225,7 +225,7 @@ pub fn Ledger.restore(
 ) {
   require 0 <= lower < higher < @size()
 
-  @rows[higher][lower] = Entry { tally, showings, misses, spell: @spell }
+  @rows[higher][lower] = Entry { tally, showings, misses, round: @round }
 }
 
 fn Ledger.entry(self, a: Int, b: Int) -> edit Entry {

@@ -1,15 +1,15 @@
 // The questions about one pair that haven't had an answer.
 //
-// A spell is the time from one answer to the next, whichever pairs they're about. While it lasts,
+// A round is the time from one answer to the next, whichever pairs they're about. While it lasts,
 // its questions may still be open, so they all count. But if nobody was answering anything, that
-// says little about this pair, so once the spell is over they count as one.
+// says little about this pair, so once the round is over they count as one.
 
 pub data Misses {
-  // The spells in which the pair was shown or skipped, since its own last answer.
+  // The rounds in which the pair was shown or skipped, since its own last answer.
   streak: Size,
-  // Its showings and skips in the present spell.
+  // Its showings and skips in the present round.
   recent: Size,
-  // The spells of its earlier streaks, apart from the last of each, which had its answer.
+  // The rounds of its earlier streaks, apart from the last of each, which had its answer.
   overcome: Size,
 }
 

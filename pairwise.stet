@@ -143,7 +143,7 @@ pub fn Study.set_margin(edit self, margin: F64) fails Problem {
     every b in @options {
       if a != b {
         @tally(a, b) == (old self).tally(a, b)
-          and @times_asked(a, b) == (old self).times_asked(a, b)
+          and @attention(a, b) == (old self).attention(a, b)
           and @goes_first(a, b) == (old self).goes_first(a, b)
           and @has_handed_out(a, b) == (old self).has_handed_out(a, b)
       }
@@ -184,7 +184,7 @@ pub fn Study.withdraw(edit self, option: Str) fails Problem {
       if a != b {
         @tally(a, b) == before.tally(a, b)
           and identical(@bounds(a, b), before.bounds(a, b))
-          and @times_asked(a, b) == before.times_asked(a, b)
+          and @attention(a, b) == before.attention(a, b)
           and @goes_first(a, b) == before.goes_first(a, b)
           and @has_handed_out(a, b) == before.has_handed_out(a, b)
       }
@@ -218,8 +218,8 @@ pub fn Study.next_pair(edit self) -> Pair? {
     every a in @options {
       every b in @options {
         if (old self).could_matter(a, b) {
-          (old self).times_asked(pair.first, pair.second)
-            < 8 * @options.size * @options.size * ((old self).times_asked(a, b) + 1)
+          (old self).attention(pair.first, pair.second)
+            < 8 * @options.size * @options.size * ((old self).attention(a, b) + 1)
         }
       }
     }
@@ -253,7 +253,7 @@ pub fn Study.next_pair(edit self) -> Pair? {
 // Records what a person said about a pair. Each call counts as another answer. Until the study has
 // handed that pair out, each call also moves its order on.
 pub fn Study.report(edit self, pair: Pair, answer: Answer) fails Problem {
-  claim never panics except [Tally.add, Misses.add, Misses.end_streak, Ledger.end_spell]
+  claim never panics except [Tally.add, Misses.add, Misses.end_streak, Ledger.end_round]
   claim terminates
   claim succeeds == @is_pair(pair.first, pair.second)
   claim if fails { identical(self, old self) }
@@ -287,7 +287,7 @@ pub fn Study.report(edit self, pair: Pair, answer: Answer) fails Problem {
     }
   }
 
-  // A skip is a miss. An answer ends the spell, and its own pair's streak.
+  // A skip is a miss. An answer ends the round, and its own pair's streak.
   claim if succeeds {
     every a in @options {
       every b in @options {
@@ -649,9 +649,9 @@ pub spec fn Study.could_matter(self, option: Str, other: Str) -> Bool {
     and every rival in @options { @possible_win_count(option) > @confident_win_count(rival) }
 }
 
-// A pair's answers, and its showings and skips since the last of them. Those of one spell, from any
+// A pair's answers, and its showings and skips since the last of them. Those of one round, from any
 // answer in the study to the next, count as one when it's over.
-pub spec fn Study.times_asked(self, option: Str, other: Str) -> Int {
+pub spec fn Study.attention(self, option: Str, other: Str) -> Int {
   if @numbers(option, other) returns (a, b) {
     @ledger.tally(a, b).answers() + @ledger.misses(a, b).count()
   } else {
@@ -666,7 +666,7 @@ pub spec fn Study.misses(self, option: Str, other: Str) -> Misses {
 // Whether a pair has one more miss than before if `is_added`, and otherwise the same ones.
 pub spec fn Study.has_added_miss(self, before: Study, a: Str, b: Str, is_added: Bool) -> Bool {
   (now, then) = (@misses(a, b), before.misses(a, b))
-  @times_asked(a, b) == before.times_asked(a, b) + Int(is_added)
+  @attention(a, b) == before.attention(a, b) + Int(is_added)
     and now.recent == then.recent + Int(is_added)
     and now.streak == then.streak + Int(is_added and then.recent == 0)
 }

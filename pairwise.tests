@@ -193,22 +193,22 @@ test "people who ask at once get different pairs, after earlier results were rep
 }
 
 // Something that happens to every pair alike, and so leaves them all equally worth asking about.
-type Round = own_tie | own_skip | own_win_each | asked | asked_and_tied
+type Sweep = own_tie | own_skip | own_win_each | asked | asked_and_tied
 
-test "open questions cover every pair, whatever came before" (rounds: [Round]) {
+test "open questions cover every pair, whatever came before" (sweeps: [Sweep]) {
   var study = study_of(each("abc", "abcde"))
   var pairs = List<Pair>()
   for at, later in study.options {
     for earlier in study.options[..at] { pairs.push(pair(earlier, later)) }
   }
 
-  for round in rounds + [Round.asked] {
-    if round is :asked | :asked_and_tied {
+  for sweep in sweeps + [Sweep.asked] {
+    if sweep is :asked | :asked_and_tied {
       asked = List.filled_by(pairs.size, _ => ask(edit study))
       expect Set.of(asked.map(names => names.char_list().sorted())).size == pairs.size
     }
 
-    answers: List<Answer> = match round {
+    answers: List<Answer> = match sweep {
       :own_tie | :asked_and_tied => [:tie]
       :own_skip => [:skip]
       :own_win_each => [:first, :second]

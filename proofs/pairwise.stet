@@ -129,13 +129,13 @@ proof fn counts_agree_up_to(study: Study, at: Int, end: Int) {
   if end > 0 { counts_agree_up_to(study, at, end - 1) }
 }
 
-// The same pairs could matter, and have been asked as often, by name as by number.
+// The same pairs could matter, and have had as much attention, by name as by number.
 proof fn neglect_agrees(study: Study) {
   claim every a, first in study.options {
     every b, second in study.options {
       study.could_matter(first, second) == choice.could_matter(study.ledger, a, b)
-        and study.times_asked(first, second)
-          == choice.question_count(study.ledger, choice.Duel { champion: a, challenger: b })
+        and study.attention(first, second)
+          == choice.Duel { champion: a, challenger: b }.attention(study.ledger)
     }
   }
 

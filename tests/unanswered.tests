@@ -1,4 +1,5 @@
-// Runs studies in which questions are skipped or never answered.
+// Runs studies in which questions are skipped or never answered. An outage is a run of
+// questions of which none gets an answer.
 
 import json
 import pairwise { Answer, Pair, Study, Tally }
@@ -16,7 +17,7 @@ fn miss(edit study: Study, pair: Pair, how: Miss) {
   if how is :skipped { study.report(pair, :skip) }
 }
 
-fn run_spell(edit study: Study, length: Int, how: Miss) {
+fn run_outage(edit study: Study, length: Int, how: Miss) {
   for _ in 0..length { miss(edit study, study.next_pair() else break, how) }
 }
 
@@ -44,29 +45,30 @@ test "skipped pairs take turns again once they're under an eighth of the average
   expect List.filled_by(4, _ => ask(edit study)) == ["ca", "bc", "ac", "cb"]
 }
 
-test "the best option is found after a spell in which every question was skipped" {
+test "the best option is found after an outage in which every question was skipped" {
   var study = study_of("bca")
-  run_spell(edit study, 60, :skipped)
+  run_outage(edit study, 60, :skipped)
   _ = run(edit study, 1000, pair => favoring("a", pair))
   expect study.outright_winner() == "a"
 }
 
-type Spell = Int where 0 <= it <= 40
+// How many questions there are for each of the six pairs.
+type PerPair = Int where 0 <= it <= 40
 
 test "an outright winner is found, whatever came first and whatever is said of the rest" (
   seed: u32,
-  spell: Spell,
-  during_spell: Answer?,
+  early: PerPair,
+  early_answer: Answer?,
   about_the_rest: [Answer; 3],
 ) {
   var rng = random.new(seed), study = shuffled_study(4, edit rng)
-  for _ in 0..6 * spell {
+  for _ in 0..6 * early {
     pair = study.next_pair() else break
-    if during_spell is some(answer) { study.report(pair, answer) }
+    if early_answer is some(answer) { study.report(pair, answer) }
   }
 
   // That's 16 times the questions that it would take to ask about each pair in turn.
-  _ = run(edit study, 16 * 6 * (spell + 30), pair => {
+  _ = run(edit study, 16 * 6 * (early + 30), pair => {
     (a, b) = numbers(pair)
     if involves(pair, "0") { favoring("0", pair) } else { about_the_rest[a + b - 3] }
   })
@@ -74,9 +76,9 @@ test "an outright winner is found, whatever came first and whatever is said of t
   expect study.outright_winner() == "0"
 }
 
-test "after a spell with no answers, the favorite of three wins within 100" {
+test "after an outage with no answers, the favorite of three wins within 100" {
   var study = study_of("abc")
-  run_spell(edit study, each(100, 1000), each(Miss.all))
+  run_outage(edit study, each(100, 1000), each(Miss.all))
   if each(false, true) { study = restored(study) }
   favorite = each("a", "b", "c")
   _ = run(edit study, 100, pair => favoring(favorite, pair))
@@ -96,7 +98,7 @@ test "an option that people go on skipping gets at most 20 of the first 60 quest
 
 type Length = Int where 0 <= it <= 2000
 
-test "a spell costs few answers, whenever it comes and however long it is" (
+test "an outage costs few answers, whenever it comes and however long it is" (
   answers_before: u8,
   length: Length,
   misses: [Miss; 3],
@@ -110,7 +112,7 @@ test "a spell costs few answers, whenever it comes and however long it is" (
   usual = run(edit quiet, 10_000, pair => by_habit(favorite, habits, pair))
 
   answers = run(edit study, answers_before % 40, pair => by_habit(favorite, habits, pair))
-  for at in 0..length { run_spell(edit study, 1, misses[at % 3]) }
+  for at in 0..length { run_outage(edit study, 1, misses[at % 3]) }
   if is_restored { study = restored(study) }
   _ = run(edit study, usual * 3 / 2 - answers, pair => by_habit(favorite, habits, pair))
   expect study.outright_winner() == favorite
@@ -147,7 +149,7 @@ test "a study that an older version saved while one pair took every question rec
 test "an option that stops getting answers is put off, whatever came before" {
   var study = study_of("abcde"), about_broken = 0
   _ = run(edit study, each(0, 10, 40), _ => :tie)
-  run_spell(edit study, each(0, 1000), each(Miss.all))
+  run_outage(edit study, each(0, 1000), each(Miss.all))
   broken = each("a", "e")
   how = each(Miss.all)
   for _ in 0..60 {
@@ -177,7 +179,7 @@ test "an option that's mostly skipped gets less than an even share of the questi
 
 test "open questions are spread over the pairs, while others are being answered" {
   var study = study_of("abcde"), open = List<Pair>()
-  run_spell(edit study, each(0, 1000), each(Miss.all))
+  run_outage(edit study, each(0, 1000), each(Miss.all))
   (at_once, most) = each((2, 1), (5, 2), (8, 4))
   for _ in 0..200 {
     pair = study.next_pair() else panic("ties settle nothing")
@@ -188,15 +190,15 @@ test "open questions are spread over the pairs, while others are being answered"
 }
 
 // What always becomes of a question about one pair. It may be followed by the caller's own report
-// on a pair that's already decided, which ends a spell.
-data Habit { missed: Miss?, ends_spell: Bool }
+// on a pair that's already decided, which ends the round.
+data Habit { missed: Miss?, ends_round: Bool }
 
-test "no pair takes every question, whichever are answered" (habits: [Habit; 6], spell: Length) {
+test "no pair takes every question, whichever are answered" (habits: [Habit; 6], outage: Length) {
   set_time_limit(120s)
   decided = Pair { first: "c", second: "d" }
   var study = study_of("abcd")
   for _ in 0..20 { study.report(decided, :first) }
-  run_spell(edit study, spell, :left)
+  run_outage(edit study, outage, :left)
 
   // The other five pairs stay open, and each has to go on getting questions.
   var asked = [0; 5]
@@ -204,7 +206,7 @@ test "no pair takes every question, whichever are answered" (habits: [Habit; 6],
     pair = study.next_pair() else panic("ties settle nothing")
     habit = habits[position(pair)]
     if habit.missed is some(how) { miss(edit study, pair, how) } else { study.report(pair, :tie) }
-    if habit.ends_spell { study.report(decided, :first) }
+    if habit.ends_round { study.report(decided, :first) }
     asked[position(pair)] += 1
     if asked.all(count => count >= 15) { break }
   }

@@ -11,7 +11,7 @@ data Audience {
   option_count: Size,
   margin: F64 = 0.0,
   // This many questions go unanswered at the start.
-  spell: Int = 0,
+  outage: Int = 0,
   // The chance that any other question goes unanswered.
   chance_of_leaving: F64 = 0.0,
   leaves: Period = :throughout,
@@ -33,7 +33,7 @@ fn Period.covers(self, answers: Int) -> Bool {
 
 fn answers_needed(audience: Audience, edit rng: Rng) -> Int {
   var study = shuffled_study(audience.option_count, edit rng, audience.margin), answers = 0
-  for _ in 0..audience.spell { _ = study.next_pair() }
+  for _ in 0..audience.outage { _ = study.next_pair() }
   loop {
     pair = study.next_pair() else return answers
     if audience.leaves.covers(answers) and rng.chance(audience.chance_of_leaving) {
@@ -59,7 +59,7 @@ fn check(audience: Audience, most: Int) {
 
 fn main() {
   usual = median(Audience { option_count: 10, margin: 0.1 })
-  check(Audience { option_count: 10, margin: 0.1, spell: 1000 }, usual * 3 / 2)
+  check(Audience { option_count: 10, margin: 0.1, outage: 1000 }, usual * 3 / 2)
 
   // With every question answered, these are a tenth above medians of 412 and 703.
   for (option_count, most) in [(10, 453), (20, 773)] {
