@@ -278,5 +278,5 @@ study panic. `stet add` counts these without reading the claims:
 | What it reports | Can a caller reach it? |
 |-|-|
 | A call of `panic` in `Ledger.entry` | No. That's proved for each call in the table above, and for turning a study into its saved form and back. |
-| A call of `panic` in `Misses.end_streak`, and 8 unproved guards | Only by counting past 2^56. They add to a pair's wins, losses, ties, skips, showings or misses, or to the study's rounds. A restored count is at most 2^53, so it would take over 10^16 more calls. |
+| A call of `panic` in `DatedMisses.end_streak`, and 8 unproved guards | Only by counting past 2^56. They add to a pair's wins, losses, ties, skips, showings or misses, or to the study's rounds. A restored count is at most 2^53, so it would take over 10^16 more calls. |
 | 3 loops that may not terminate | No. They're in the search for circles, and each call in the table above is proved to end. |

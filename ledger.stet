@@ -1,18 +1,17 @@
 // The results for every pair of options. The options that are left are numbered from 0.
 
 import ./bounds { Bounds, Confidence, evidence_needed, lower_bound }
-import ./misses { Misses, no_misses }
+import ./misses { DatedMisses, Misses, no_misses }
 import ./tally { Answer, Tally }
 
 // A chance of being preferred that's less than this far below 0.5 is as good as even.
 pub type Margin = F64 where 0.0 <= it < 0.5, "must be at least 0 and less than 0.5"
 
-// The misses are as they stood in that round, so that an answer needn't visit every pair to end it.
+// All that's known about one pair.
 type Entry {
   tally: Tally = Tally {},
   showings: Size = 0,
-  misses: Misses = no_misses,
-  round: Size = 0,
+  misses: DatedMisses = DatedMisses.new(no_misses, 0),
 }
 
 // How many options a study began with, and where those that are left stood among them. The bounds
@@ -37,7 +36,7 @@ pub type Ledger {
 }
   claim every higher, row in @rows { row.size == higher }
   claim every row in @rows {
-    every entry in row { entry.round <= @round }
+    every entry in row { entry.misses.round <= @round }
   }
 
   claim @start.is_start_of(@rows.size)
@@ -95,8 +94,7 @@ pub fn Ledger.showings(self, a: Int, b: Int) -> Size {
 pub fn Ledger.misses(self, a: Int, b: Int) -> Misses {
   require @is_pair(a, b)
 
-  entry = @entry(a, b)
-  if entry.round == @round { entry.misses } else { Misses { ..entry.misses, recent: 0 } }
+  @entry(a, b).misses.in_round(@round)
 }
 
 pub fn Ledger.bounds(self, option: Int, other: Int) -> Bounds {
@@ -152,22 +150,15 @@ pub fn Ledger.record(edit self, first: Int, second: Int, answer: Answer) {
   tally.add(answer)
   @entry(first, second).tally = if first < second { tally } else { tally.mirrored() }
   if answer is :skip {
-    @count_miss(first, second)
+    @entry(first, second).misses.add(@round)
   } else {
-    @entry(first, second).misses.end_streak()
+    @entry(first, second).misses.end_streak(@round)
     @end_round()
   }
 }
 
-fn Ledger.count_miss(edit self, a: Int, b: Int) {
-  require @is_pair(a, b)
-
-  var misses = @misses(a, b)
-  misses.add()
-  @entry(a, b).misses = misses
-  @entry(a, b).round = @round
-}
-
+// This has a function to itself so that `Study.report` can let off just this count, when it claims
+// never to panic.
 fn Ledger.end_round(edit self) { @round += 1 }
 
 // Whether `option` is to be shown first, the next time that it's shown with `other`. The options'
@@ -198,7 +189,7 @@ pub fn Ledger.show(edit self, a: Int, b: Int) -> (Int, Int) {
   order = if @goes_first(a, b) { (a, b) } else { (b, a) }
   @entry(a, b).showings = @turns(a, b)
   @entry(a, b).showings += 1
-  @count_miss(a, b)
+  @entry(a, b).misses.add(@round)
   order
 }
 
@@ -221,11 +212,11 @@ pub fn Ledger.restore(
   higher: Int,
   tally: Tally,
   showings: Size,
-  misses: Misses = no_misses,
+  misses: Misses,
 ) {
   require 0 <= lower < higher < @size()
 
-  @rows[higher][lower] = Entry { tally, showings, misses, round: @round }
+  @rows[higher][lower] = Entry { tally, showings, misses: DatedMisses.new(misses, @round) }
 }
 
 fn Ledger.entry(self, a: Int, b: Int) -> edit Entry {

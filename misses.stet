@@ -1,4 +1,5 @@
-// The questions about one pair that haven't had an answer.
+// The questions about one pair that haven't had an answer. A showing is a miss until it's answered,
+// and a skip is one too.
 //
 // A round is the time from one answer to the next, whichever pairs they're about. While it lasts,
 // its questions may still be open, so they all count. But if nobody was answering anything, that
@@ -9,7 +10,8 @@ pub data Misses {
   streak: Size,
   // Its showings and skips in the present round.
   recent: Size,
-  // The rounds of its earlier streaks, apart from the last of each, which had its answer.
+  // The rounds in which it was missed, and after which it was answered all the same. These aren't
+  // held against it. `choice.answer_rate` uses them to tell how often a miss is only bad luck.
   overcome: Size,
 }
 
@@ -18,14 +20,28 @@ pub const no_misses = Misses { streak: 0, recent: 0, overcome: 0 }
 // The first of the recent ones is already in the streak.
 pub fn Misses.count(self) -> Int { @streak + max(@recent - 1, 0) }
 
-// Counts a showing or a skip.
-internal fn Misses.add(edit self) {
-  if @recent == 0 { @streak += 1 }
-  @recent += 1
+// A pair's misses as they stood in some round, so that an answer needn't visit every pair to end
+// one. They may be out of date, so the only way to read them is to say which round it is now.
+pub type DatedMisses { misses: Misses, pub readonly round: Size }
+
+pub fn DatedMisses.new(misses: Misses, round: Size) -> DatedMisses { DatedMisses { misses, round } }
+
+pub fn DatedMisses.in_round(self, round: Size) -> Misses {
+  if @round == round { @misses } else { Misses { ..@misses, recent: 0 } }
 }
 
-// Counts an answer about the pair.
-internal fn Misses.end_streak(edit self) {
-  overcome = Size.of(@overcome + max(@streak - 1, 0)) else panic("no count reaches 2^56")
-  self = Misses { ..no_misses, overcome }
+// Counts a showing or a skip.
+internal fn DatedMisses.add(edit self, round: Size) {
+  var misses = @in_round(round)
+  if misses.recent == 0 { misses.streak += 1 }
+  misses.recent += 1
+  self = DatedMisses { misses, round }
+}
+
+// Counts an answer about the pair. The streak's last round is taken to be the one that was
+// answered.
+internal fn DatedMisses.end_streak(edit self, round: Size) {
+  Misses { streak, overcome, .. } = @in_round(round)
+  total = Size.of(overcome + max(streak - 1, 0)) else panic("no count reaches 2^56")
+  self = DatedMisses { misses: Misses { ..no_misses, overcome: total }, round }
 }

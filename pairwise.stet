@@ -12,7 +12,7 @@ import ./bounds
 import ./choice
 import ./circles { Wins }
 import ./ledger { Ledger }
-import ./misses { Misses, no_misses }
+import ./misses { DatedMisses, Misses, no_misses }
 import ./proofs/answers
 import ./proofs/counting
 import ./ranking
@@ -200,7 +200,7 @@ pub fn Study.withdraw(edit self, option: Str) fails Problem {
 // Chooses the two options to show next, or returns none if the study is settled. Each call counts
 // as a showing, so the pair comes the other way round next time, whether or not it's answered.
 pub fn Study.next_pair(edit self) -> Pair? {
-  claim never panics except [Ledger.show, Misses.add]
+  claim never panics except [Ledger.show, DatedMisses.add]
   claim terminates
   claim (result is none) == (old self).is_settled()
   claim if result is none { identical(self, old self) }
@@ -253,7 +253,7 @@ pub fn Study.next_pair(edit self) -> Pair? {
 // Records what a person said about a pair. Each call counts as another answer. Until the study has
 // handed that pair out, each call also moves its order on.
 pub fn Study.report(edit self, pair: Pair, answer: Answer) fails Problem {
-  claim never panics except [Tally.add, Misses.add, Misses.end_streak, Ledger.end_round]
+  claim never panics except [Tally.add, DatedMisses.add, DatedMisses.end_streak, Ledger.end_round]
   claim terminates
   claim succeeds == @is_pair(pair.first, pair.second)
   claim if fails { identical(self, old self) }
