@@ -2,6 +2,7 @@
 
 import ./bounds { Bounds, Confidence, evidence_needed, lower_bound }
 import ./misses { DatedMisses, Misses, no_misses }
+import ./order { Order, never_handed_out }
 import ./tally { Answer, Tally }
 
 // A chance of being preferred that's less than this far below 0.5 is as good as even.
@@ -10,7 +11,7 @@ pub type Margin = F64 where 0.0 <= it < 0.5, "must be at least 0 and less than 0
 // All that's known about one pair.
 type Entry {
   tally: Tally = Tally {},
-  showings: Size = 0,
+  order: Order = never_handed_out,
   misses: DatedMisses = DatedMisses.new(no_misses, 0),
 }
 
@@ -83,12 +84,10 @@ pub fn Ledger.tally(self, option: Int, other: Int) -> Tally {
   if option < other { tally } else { tally.mirrored() }
 }
 
-// How many times the pair has been handed out, in either order. It's one more if the first of those
-// came after an odd number of reports.
-pub fn Ledger.showings(self, a: Int, b: Int) -> Size {
+pub fn Ledger.order(self, a: Int, b: Int) -> Order {
   require @is_pair(a, b)
 
-  @entry(a, b).showings
+  @entry(a, b).order
 }
 
 pub fn Ledger.misses(self, a: Int, b: Int) -> Misses {
@@ -166,18 +165,10 @@ fn Ledger.end_round(edit self) { @round += 1 }
 pub fn Ledger.goes_first(self, option: Int, other: Int) -> Bool {
   require @is_pair(option, other)
 
-  is_lowers_turn = (@start.places[option] + @start.places[other] + @turns(option, other)) % 2 == 1
+  entry = @entry(option, other)
+  turn = entry.order.next_turn(entry.tally)
+  is_lowers_turn = (@start.places[option] + @start.places[other] + turn) % 2 == 1
   is_lowers_turn == (option < other)
-}
-
-// This is odd if a pair's order is the reverse of the one that it started in. Until it's first
-// handed out, it goes by the reports, since the caller may draw its questions from copies that
-// aren't saved.
-fn Ledger.turns(self, a: Int, b: Int) -> Size {
-  require @is_pair(a, b)
-
-  Entry { tally, showings, .. } = @entry(a, b)
-  if showings > 0 { showings } else { (tally.answers() + tally.skips) % 2 }
 }
 
 // Counts a showing of two options, and returns them in the order to show them.
@@ -186,11 +177,12 @@ pub fn Ledger.show(edit self, a: Int, b: Int) -> (Int, Int) {
 
   claim @size() == (old self).size() and @is_pair(result.0, result.1)
 
-  order = if @goes_first(a, b) { (a, b) } else { (b, a) }
-  @entry(a, b).showings = @turns(a, b)
-  @entry(a, b).showings += 1
-  @entry(a, b).misses.add(@round)
-  order
+  shown = if @goes_first(a, b) { (a, b) } else { (b, a) }
+  round = @round
+  edit entry = @entry(a, b)
+  entry.order = entry.order.after_showing(entry.tally)
+  entry.misses.add(round)
+  shown
 }
 
 // Drops an option and its pairs, and moves each later option down by one.
@@ -211,12 +203,12 @@ pub fn Ledger.restore(
   lower: Int,
   higher: Int,
   tally: Tally,
-  showings: Size,
+  order: Order,
   misses: Misses,
 ) {
   require 0 <= lower < higher < @size()
 
-  @rows[higher][lower] = Entry { tally, showings, misses: DatedMisses.new(misses, @round) }
+  @rows[higher][lower] = Entry { tally, order, misses: DatedMisses.new(misses, @round) }
 }
 
 fn Ledger.entry(self, a: Int, b: Int) -> edit Entry {

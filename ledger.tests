@@ -1,7 +1,7 @@
 import ./bounds { luck }
 
 fn is_open_at(edit ledger: Ledger, tally: Tally) -> Bool {
-  ledger.restore(0, 1, tally, 0, no_misses)
+  ledger.restore(0, 1, tally, never_handed_out, no_misses)
   ledger.is_open(0, 1)
 }
 

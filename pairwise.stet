@@ -13,6 +13,7 @@ import ./choice
 import ./circles { Wins }
 import ./ledger { Ledger }
 import ./misses { DatedMisses, Misses, no_misses }
+import ./order { Order }
 import ./proofs/answers
 import ./proofs/counting
 import ./ranking
@@ -200,7 +201,7 @@ pub fn Study.withdraw(edit self, option: Str) fails Problem {
 // Chooses the two options to show next, or returns none if the study is settled. Each call counts
 // as a showing, so the pair comes the other way round next time, whether or not it's answered.
 pub fn Study.next_pair(edit self) -> Pair? {
-  claim never panics except [Ledger.show, DatedMisses.add]
+  claim never panics except [Order.after_showing, DatedMisses.add]
   claim terminates
   claim (result is none) == (old self).is_settled()
   claim if result is none { identical(self, old self) }
@@ -617,7 +618,7 @@ pub spec fn Study.goes_first(self, option: Str, other: Str) -> Bool {
 
 // Whether the study has a record of `next_pair` returning these two options.
 pub spec fn Study.has_handed_out(self, option: Str, other: Str) -> Bool {
-  @numbers(option, other) returns (a, b) and @ledger.showings(a, b) > 0
+  @numbers(option, other) returns (a, b) and @ledger.order(a, b).is_handed_out()
 }
 
 pub spec fn Study.win_count(self, option: Str) -> Int {

@@ -4,6 +4,7 @@
 import ./bounds { Confidence }
 import ./ledger { Ledger, Margin, Start }
 import ./misses { Misses }
+import ./order { Order }
 import ./tally { Tally }
 
 // Many JSON readers round a larger number, and this leaves a restored study room to go on counting.
@@ -24,6 +25,7 @@ pub data SavedPair {
   losses: Size,
   ties: Size,
   skips: Size,
+  // This holds the pair's order of showing, and may be one too high as a count. See order.stet.
   showings: Size,
   // This is left out if it's what the other counts imply.
   misses: Misses? = none,
@@ -45,7 +47,7 @@ pub fn pairs_of(ledger: Ledger) -> List<List<SavedPair>> {
   List.filled_by(ledger.size(), later => List.filled_by(later, earlier => {
     SavedPair.of(
       ledger.tally(earlier, later),
-      ledger.showings(earlier, later),
+      ledger.order(earlier, later).to_saved(),
       ledger.misses(earlier, later),
     )
   }))
@@ -110,7 +112,7 @@ pub fn ledger_of(study: SavedStudy) -> Ledger? {
       misses = pair.misses else implied_misses(tally, showings)
       counts = [wins, losses, ties, skips, showings, misses.streak, misses.recent, misses.overcome]
       if counts.any(count => count > max_count) { return none }
-      ledger.restore(earlier, later, tally, showings, misses)
+      ledger.restore(earlier, later, tally, Order.from_saved(showings), misses)
     }
   }
 
@@ -151,7 +153,7 @@ spec fn SavedPair.is_of(self, ledger: Ledger, earlier: Int, later: Int) -> Bool 
   ledger.is_pair(earlier, later)
     and ledger.tally(earlier, later)
       == Tally { wins: @wins, losses: @losses, ties: @ties, skips: @skips }
-    and ledger.showings(earlier, later) == @showings
+    and ledger.order(earlier, later) == Order.from_saved(@showings)
     and ledger.misses(earlier, later)
       == (@misses else implied_misses(ledger.tally(earlier, later), @showings))
 }
