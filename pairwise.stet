@@ -18,6 +18,7 @@ import ./proofs/answers
 import ./proofs/counting
 import ./ranking
 import ./saved
+import ./strength
 import ./tally
 
 pub type Answer = tally.Answer
@@ -335,24 +336,10 @@ pub fn Study.recommendation(self) -> Text {
   claim terminates
   claim @options.has(result)
   claim every option in @options { @win_count(option) <= @win_count(result) }
-
-  // Of those that beat as many, it has the most confident wins.
-  claim every option in @options {
-    if @win_count(option) == @win_count(result) {
-      @confident_win_count(option) <= @confident_win_count(result)
-    }
-  }
-
-  // If that's a draw too, none is clearly stronger, and none that may be as strong comes earlier.
-  claim every at, option in @options {
-    if @win_count(option) == @win_count(result)
-        and @confident_win_count(option) == @confident_win_count(result) {
-      not @is_clearly_stronger(option, result)
-        and (not @may_be_as_strong(option, result) or @options[..at + 1].has(result))
-    }
-  }
+  claim every option in @options { option == result or @goes_before(result, option) }
 
   proof counts_agree(self)
+  proof orders_agree(self)
   @options[ranking.leader(ranking.scores(@ledger))]
 }
 
@@ -672,24 +659,22 @@ pub spec fn Study.has_added_miss(self, before: Study, a: Str, b: Str, is_added: 
     and now.streak == then.streak + Int(is_added and then.recent == 0)
 }
 
-// The sum of an option's estimated chances against the others, each rounded down to a whole number
-// of 2^-68.
+// The sum of an option's estimated chances against the others, in the units of strength.stet.
 pub spec fn Study.strength(self, option: Str) -> Int {
   at = @options.find(option) else return 0
   ranking.strength_among(@ledger, at, @options.size)
 }
 
-// Whether a's sum is above b's by more than 2^-49 for each option in the study.
 pub spec fn Study.is_clearly_stronger(self, a: Str, b: Str) -> Bool {
-  @strength(a) > @strength(b) + @options.size * (1 << 19)
+  strength.is_clearly_stronger(@strength(a), @strength(b), @options.size)
 }
 
-// Whether a's sum is at most 2^-49 below b's.
 pub spec fn Study.may_be_as_strong(self, a: Str, b: Str) -> Bool {
-  @strength(a) >= @strength(b) - (1 << 19)
+  strength.may_be_as_strong(@strength(a), @strength(b))
 }
 
-// Whether `a` would be recommended ahead of `b`.
+// Whether `a` would be recommended ahead of `b`. That goes by wins, and then by confident wins. If
+// those are equal, `b` isn't clearly stronger, and if it may be as strong, it's the later one.
 pub spec fn Study.goes_before(self, a: Str, b: Str) -> Bool {
   if @win_count(a) != @win_count(b) { return @win_count(a) > @win_count(b) }
   if @confident_win_count(a) != @confident_win_count(b) {

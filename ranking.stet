@@ -4,17 +4,7 @@
 part proofs/ranking
 
 import ./ledger { Ledger }
-import ./tally { Tally }
-
-// Chances are added up as whole numbers of 2^-68, so that the order of adding makes no difference.
-const certainty: i128 = 1 << 68
-
-// Each chance is rounded down by less than 1, so sums this close may be equal. With up to 2^19
-// options, which is more than fit in memory, that covers all their rounding, and such a step from
-// each option to the next comes to less than a billionth.
-const rounding: i128 = 1 << 19
-
-type Strength = i128 where 0 <= it <= 1 << 124
+import ./strength { Strength, certainty, is_clearly_stronger, may_be_as_strong, tolerance }
 
 // How one option stands against all the others.
 pub data Score {
@@ -22,7 +12,6 @@ pub data Score {
   confident_wins: Int,
   // The others that haven't confidently beaten it, which is the most that it can hope to beat.
   possible_wins: Int,
-  // The sum of its estimated chances against the others.
   strength: Strength,
 }
 
@@ -51,35 +40,19 @@ fn score_of(ledger: Ledger, option: Int) -> Score {
     if ledger.beats(option, other) { score.wins += 1 }
     if ledger.confidently_beats(option, other) { score.confident_wins += 1 }
     if not ledger.confidently_beats(other, option) { score.possible_wins += 1 }
-    score.strength += whole_estimate(ledger.tally(option, other))
+    score.strength += ledger.tally(option, other).whole_estimate()
   }
 
   score
 }
 
-// This is `tally.estimate()`, as a part of `certainty`.
-fn whole_estimate(tally: Tally) -> i128 {
-  claim 0 <= result <= certainty
-
-  i128(2 * (tally.wins + 1) + tally.ties) * (certainty / 2) / (tally.answers() + 2)
-}
-
 // The option that beats the most others. A draw goes to the one with more confident wins, then to
-// one that's stronger by more than rounding, and then to the earlier one.
+// one that's stronger by more than the tolerance, and then to the earlier one.
 pub fn leader(scores: [Score]) -> Int {
   require not scores.is_empty()
 
   claim 0 <= result < scores.size
-  claim every score in scores {
-    (score.wins, score.confident_wins) <= (scores[result].wins, scores[result].confident_wins)
-  }
-
-  claim every option, score in scores {
-    if (score.wins, score.confident_wins) == (scores[result].wins, scores[result].confident_wins) {
-      score.strength <= scores[result].strength + scores.size * rounding
-        and (result <= option or score.strength + rounding < scores[result].strength)
-    }
-  }
+  claim every option in 0..scores.size { option == result or goes_before(scores, result, option) }
 
   // Going backward, whichever is chosen has been compared with every option that's before it.
   var best = scores.size - 1
@@ -93,7 +66,7 @@ pub fn leader(scores: [Score]) -> Int {
           <= (
             scores[best].wins,
             scores[best].confident_wins,
-            scores[best].strength + (done - best) * rounding,
+            scores[best].strength + (done - best) * tolerance,
           )
       }
     }
@@ -143,7 +116,7 @@ pub fn best_first(scores: [Score]) -> List<Int> {
 
 fn Score.outranks(self, other: Score) -> Bool {
   (@wins, @confident_wins, @strength)
-    > (other.wins, other.confident_wins, other.strength + rounding)
+    > (other.wins, other.confident_wins, other.strength + tolerance)
 }
 
 pub fn most_confident_wins(scores: [Score]) -> Int {
@@ -261,13 +234,15 @@ pub spec fn is_score_of(ledger: Ledger, option: Int, score: Score) -> Bool {
 
 // Whether `a` would be recommended ahead of `b`.
 pub spec fn goes_before(scores: [Score], a: Int, b: Int) -> Bool {
-  0 <= a < scores.size
-    and 0 <= b < scores.size
-    and a != b
-    and (scores[b].wins, scores[b].confident_wins) <= (scores[a].wins, scores[a].confident_wins)
-    and ((scores[b].wins, scores[b].confident_wins) != (scores[a].wins, scores[a].confident_wins)
-      or (scores[b].strength <= scores[a].strength + scores.size * rounding
-        and (a < b or scores[b].strength + rounding < scores[a].strength)))
+  if not (0 <= a < scores.size and 0 <= b < scores.size and a != b) { return false }
+  (ahead, behind) = (scores[a], scores[b])
+  if ahead.wins != behind.wins { return ahead.wins > behind.wins }
+  if ahead.confident_wins != behind.confident_wins {
+    return ahead.confident_wins > behind.confident_wins
+  }
+
+  not is_clearly_stronger(behind.strength, ahead.strength, scores.size)
+    and (not may_be_as_strong(behind.strength, ahead.strength) or a < b)
 }
 
 pub spec fn win_count(ledger: Ledger, option: Int) -> Int {
@@ -302,7 +277,7 @@ pub spec fn strength_among(ledger: Ledger, option: Int, count: Int) -> Int {
   if count <= 0 { return 0 }
   earlier = strength_among(ledger, option, count - 1)
   if ledger.is_pair(option, count - 1) {
-    earlier + whole_estimate(ledger.tally(option, count - 1))
+    earlier + ledger.tally(option, count - 1).whole_estimate()
   } else {
     earlier
   }

@@ -1,5 +1,7 @@
 // What people have said about one pair of options.
 
+import ./strength { certainty }
+
 // What a person said when they were shown two options.
 pub type Answer = first | second | tie | skip
 
@@ -12,9 +14,24 @@ pub fn Tally.answers(self) -> Int { @wins + @losses + @ties }
 // How many more wins than losses there are, which is negative if there are fewer.
 pub fn Tally.lead(self) -> Int { @wins - @losses }
 
-// The estimated chance of being preferred. It starts from one imaginary win and one imaginary loss,
-// so that it's 0.5 with no answers, and a single answer doesn't make it certain.
-pub fn Tally.estimate(self) -> F64 { 0.5 + F64(@lead()) / (2.0 * F64(@answers() + 2)) }
+// How far the estimated chance of being preferred is above 0.5, as a numerator and a denominator.
+// It starts from one imaginary win and one imaginary loss, so that a single answer doesn't make it
+// certain.
+fn Tally.edge(self) -> (Int, Int) { (@lead(), 2 * (@answers() + 2)) }
+
+// The estimated chance of being preferred, which is 0.5 with no answers.
+pub fn Tally.estimate(self) -> F64 {
+  (edge, parts) = @edge()
+  0.5 + F64(edge) / F64(parts)
+}
+
+// The same chance as a whole number out of `certainty`, rounded down.
+internal fn Tally.whole_estimate(self) -> i128 {
+  claim 0 <= result <= certainty
+
+  (edge, parts) = @edge()
+  i128(parts / 2 + edge) * certainty / parts
+}
 
 // The same results, as the other option sees them.
 pub fn Tally.mirrored(self) -> Tally { Tally { ..self, wins: @losses, losses: @wins } }

@@ -7,4 +7,5 @@ test "the estimate starts from one win and one loss, and counts a tie as half" {
   )
 
   expect tally.estimate().is_near(expected, 1e-12)
+  expect (F64(tally.whole_estimate()) / F64(certainty)).is_near(expected, 1e-12)
 }
