@@ -31,7 +31,7 @@ pub data Duel { champion: Int, challenger: Int }
 pub fn next_duel(ledger: Ledger) -> Duel? {
   require ledger.size() > 0
 
-  claim (result is none) == ranking.is_settled(ledger, ranking.leader(ranking.scores(ledger)))
+  claim (result is none) == ranking.is_settled(ledger, ranking.leader_of(ledger))
   claim if result is some(duel) { ledger.is_open(duel.champion, duel.challenger) }
 
   // The champion could still beat more others than any option is sure to.

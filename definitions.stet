@@ -95,14 +95,6 @@ pub spec fn Study.misses(self, option: Str, other: Str) -> Misses {
   if @numbers(option, other) returns (a, b) { @ledger.misses(a, b) } else { no_misses }
 }
 
-// Whether a pair has one more miss than before if `is_added`, and otherwise the same ones.
-pub spec fn Study.has_added_miss(self, before: Study, a: Str, b: Str, is_added: Bool) -> Bool {
-  (now, then) = (@misses(a, b), before.misses(a, b))
-  @attention(a, b) == before.attention(a, b) + Int(is_added)
-    and now.recent == then.recent + Int(is_added)
-    and now.streak == then.streak + Int(is_added and then.recent == 0)
-}
-
 // The sum of an option's estimated chances against the others, in the units of strength.stet.
 pub spec fn Study.strength(self, option: Str) -> Int {
   at = @options.find(option) else return 0
@@ -179,11 +171,6 @@ pub spec fn Study.is_held_to(self, confidence: Confidence) -> Bool {
   @ledger.is_held_to(confidence)
 }
 
-// Whether two studies differ only in their skips, their margins and what they've shown.
-pub spec fn Study.has_same_answers(self, other: Study) -> Bool {
-  @options == other.options and @ledger.has_same_answers(other.ledger)
-}
-
 pub spec fn Pair.is_of(self, a: Str, b: Str) -> Bool {
   (@first == a and @second == b) or (@first == b and @second == a)
 }
@@ -192,4 +179,50 @@ spec fn are_distinct(names: [Text]) -> Bool {
   every i in 0..names.size {
     every j in 0..i { names[i] != names[j] }
   }
+}
+
+// The rest say what a call changes, and what it leaves alone.
+
+// Whether two studies have the same confidence, and share its risk among as many options.
+pub spec fn Study.has_same_confidence(self, other: Study) -> Bool {
+  @starting_count() == other.starting_count()
+    and every level: Confidence { @is_held_to(level) == other.is_held_to(level) }
+}
+
+pub spec fn Study.has_same_margin(self, other: Study) -> Bool {
+  identical(@margin(), other.margin())
+}
+
+// Whether two studies differ only in their skips, their margins and what they've shown.
+pub spec fn Study.has_same_answers(self, other: Study) -> Bool {
+  @options == other.options and @ledger.has_same_answers(other.ledger)
+}
+
+// Whether all that's known about a pair is the same in two studies.
+pub spec fn Study.has_same_pair(self, other: Study, a: Str, b: Str) -> Bool {
+  @has_same_tally(other, a, b)
+    and @has_same_order(other, a, b)
+    and @misses(a, b) == other.misses(a, b)
+    and @attention(a, b) == other.attention(a, b)
+}
+
+pub spec fn Study.has_same_tally(self, other: Study, a: Str, b: Str) -> Bool {
+  a == b or (@tally(a, b) returns now and other.tally(a, b) returns then and now == then)
+}
+
+pub spec fn Study.has_same_order(self, other: Study, a: Str, b: Str) -> Bool {
+  not @has_turned(other, a, b) and @has_handed_out(a, b) == other.has_handed_out(a, b)
+}
+
+// Whether a pair will be shown the other way round from before.
+pub spec fn Study.has_turned(self, before: Study, a: Str, b: Str) -> Bool {
+  @goes_first(a, b) != before.goes_first(a, b)
+}
+
+// Whether a pair has one more miss than before.
+pub spec fn Study.has_added_miss(self, before: Study, a: Str, b: Str) -> Bool {
+  (now, then) = (@misses(a, b), before.misses(a, b))
+  @attention(a, b) == before.attention(a, b) + 1
+    and now.recent == then.recent + 1
+    and now.streak == then.streak + Int(then.recent == 0)
 }

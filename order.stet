@@ -19,7 +19,9 @@ pub fn Order.next_turn(self, tally: Tally) -> Size {
   if @is_handed_out() { @turn } else { (tally.answers() + tally.skips) % 2 }
 }
 
-pub fn Order.after_showing(self, tally: Tally) -> Order { Order { turn: @next_turn(tally) + 1 } }
+pub fn Order.after_showing(self, tally: Tally) -> Order {
+  Order { turn: Size.of(@next_turn(tally) + 1) else panic("no count reaches 2^56") }
+}
 
 // A save calls this number "showings". It's how often the pair has been handed out, plus one if
 // the first of those came after an odd number of reports.

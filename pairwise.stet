@@ -133,21 +133,13 @@ pub fn Study.margin(self) -> F64 {
 pub fn Study.set_margin(edit self, margin: F64) fails Problem {
   claim never panics
   claim terminates
-  claim succeeds == (0.0 <= margin < 0.5)
-  claim if succeeds { @margin() == margin } else { identical(self, old self) }
-  claim every level: Confidence { @is_held_to(level) == (old self).is_held_to(level) }
-  claim @starting_count() == (old self).starting_count()
-  claim @has_same_answers(old self)
+  spec before = old self
 
+  claim succeeds == (0.0 <= margin < 0.5)
+  claim if succeeds { @margin() == margin } else { identical(self, before) }
+  claim @has_same_confidence(before) and @has_same_answers(before)
   claim every a in @options {
-    every b in @options {
-      if a != b {
-        @tally(a, b) == (old self).tally(a, b)
-          and @attention(a, b) == (old self).attention(a, b)
-          and @goes_first(a, b) == (old self).goes_first(a, b)
-          and @has_handed_out(a, b) == (old self).has_handed_out(a, b)
-      }
-    }
+    every b in @options { @has_same_pair(before, a, b) }
   }
 
   @ledger.margin = checked_margin(margin)
@@ -169,9 +161,7 @@ pub fn Study.withdraw(edit self, option: Str) fails Problem {
   }
 
   claim if fails { identical(self, before) }
-  claim every level: Confidence { @is_held_to(level) == before.is_held_to(level) }
-  claim @starting_count() == before.starting_count()
-  claim identical(@margin(), before.margin())
+  claim @has_same_confidence(before) and @has_same_margin(before)
 
   // It alone leaves, and the others stay in their order.
   claim if succeeds { not @options.has(option) }
@@ -181,13 +171,7 @@ pub fn Study.withdraw(edit self, option: Str) fails Problem {
 
   claim every a in @options {
     every b in @options {
-      if a != b {
-        @tally(a, b) == before.tally(a, b)
-          and identical(@bounds(a, b), before.bounds(a, b))
-          and @attention(a, b) == before.attention(a, b)
-          and @goes_first(a, b) == before.goes_first(a, b)
-          and @has_handed_out(a, b) == before.has_handed_out(a, b)
-      }
+      @has_same_pair(before, a, b) and (a == b or identical(@bounds(a, b), before.bounds(a, b)))
     }
   }
 
@@ -202,45 +186,39 @@ pub fn Study.withdraw(edit self, option: Str) fails Problem {
 pub fn Study.next_pair(edit self) -> Pair? {
   claim never panics except [Order.after_showing, DatedMisses.add]
   claim terminates
-  claim (result is none) == (old self).is_settled()
-  claim if result is none { identical(self, old self) }
-  claim every level: Confidence { @is_held_to(level) == (old self).is_held_to(level) }
-  claim @starting_count() == (old self).starting_count()
-  claim @options == old @options and identical(@margin(), (old self).margin())
-  claim @has_same_answers(old self)
+  spec before = old self
+
+  claim (result is none) == before.is_settled()
+  claim if result is none { identical(self, before) }
+  claim @has_same_confidence(before) and @has_same_margin(before) and @has_same_answers(before)
 
   claim if result is some(pair) {
-    (old self).is_open(pair.first, pair.second) and (old self).goes_first(pair.first, pair.second)
+    before.is_open(pair.first, pair.second) and before.goes_first(pair.first, pair.second)
   }
 
   // No pair takes all the questions while another that could still matter goes without.
   claim if result is some(pair) {
     every a in @options {
       every b in @options {
-        if (old self).could_matter(a, b) {
-          (old self).attention(pair.first, pair.second)
-            < 8 * @options.size * @options.size * ((old self).attention(a, b) + 1)
+        if before.could_matter(a, b) {
+          before.attention(pair.first, pair.second)
+            < 8 * @options.size * @options.size * (before.attention(a, b) + 1)
         }
       }
     }
   }
 
-  // No results change, and only the pair that's shown changes its order.
+  // Only the pair that's shown changes. It turns round, and has a miss until it's answered.
   claim every a in @options {
     every b in @options {
-      if a != b {
-        is_shown = result is some(pair) and pair.is_of(a, b)
-        @tally(a, b) == (old self).tally(a, b)
-          and (@goes_first(a, b) != (old self).goes_first(a, b)) == is_shown
-          and @has_handed_out(a, b) == (is_shown or (old self).has_handed_out(a, b))
+      if result is some(pair) and pair.is_of(a, b) {
+        @has_same_tally(before, a, b)
+          and @has_turned(before, a, b)
+          and @has_handed_out(a, b)
+          and @has_added_miss(before, a, b)
+      } else {
+        @has_same_pair(before, a, b)
       }
-    }
-  }
-
-  // The question counts for its pair, whether or not it's ever answered.
-  claim every a in @options {
-    every b in @options {
-      @has_added_miss(old self, a, b, result is some(pair) and pair.is_of(a, b))
     }
   }
 
@@ -255,49 +233,52 @@ pub fn Study.next_pair(edit self) -> Pair? {
 pub fn Study.report(edit self, pair: Pair, answer: Answer) fails Problem {
   claim never panics except [Tally.add, DatedMisses.add, DatedMisses.end_streak, Ledger.end_round]
   claim terminates
+  spec before = old self
+
   claim succeeds == @is_pair(pair.first, pair.second)
-  claim if fails { identical(self, old self) }
-  claim every level: Confidence { @is_held_to(level) == (old self).is_held_to(level) }
-  claim @starting_count() == (old self).starting_count()
-  claim @options == old @options and identical(@margin(), (old self).margin())
-  claim if answer is :skip { @has_same_answers(old self) }
+  claim if fails { identical(self, before) }
+  claim @has_same_confidence(before) and @has_same_margin(before) and @options == before.options
+  claim if answer is :skip { @has_same_answers(before) }
 
   // The answer is counted once, and a skip leaves the wins, losses and ties as they were.
   claim if succeeds {
-    before = (old self).tally(pair.first, pair.second)
-    after = @tally(pair.first, pair.second)
-    after.wins == before.wins + Int(answer is :first)
-      and after.losses == before.losses + Int(answer is :second)
-      and after.ties == before.ties + Int(answer is :tie)
-      and after.skips == before.skips + Int(answer is :skip)
+    (now, then) = (@tally(pair.first, pair.second), before.tally(pair.first, pair.second))
+    now.wins == then.wins + Int(answer is :first)
+      and now.losses == then.losses + Int(answer is :second)
+      and now.ties == then.ties + Int(answer is :tie)
+      and now.skips == then.skips + Int(answer is :skip)
   }
 
   claim every a in @options {
-    every b in @options {
-      if a != b and not pair.is_of(a, b) { @tally(a, b) == (old self).tally(a, b) }
-    }
+    every b in @options { pair.is_of(a, b) or @has_same_tally(before, a, b) }
   }
 
-  // It moves its own pair's order on, but only until that pair is first handed out.
+  // It turns its own pair round, but only until that pair is first handed out.
   claim every a in @options {
     every b in @options {
-      is_moved = succeeds and pair.is_of(a, b) and not (old self).has_handed_out(a, b)
-      (@goes_first(a, b) != (old self).goes_first(a, b)) == is_moved
-        and @has_handed_out(a, b) == (old self).has_handed_out(a, b)
+      if succeeds and pair.is_of(a, b) and not before.has_handed_out(a, b) {
+        @has_turned(before, a, b) and not @has_handed_out(a, b)
+      } else {
+        @has_same_order(before, a, b)
+      }
     }
   }
 
-  // A skip is a miss. An answer ends the round, and its own pair's streak.
-  claim if succeeds {
+  // A skip is a miss.
+  claim if succeeds and answer is :skip {
     every a in @options {
       every b in @options {
-        if answer is :skip {
-          @has_added_miss(old self, a, b, pair.is_of(a, b))
-        } else {
-          @misses(a, b).recent == 0
-            and @misses(a, b).streak
-              == if pair.is_of(a, b) { 0 } else { (old self).misses(a, b).streak }
-        }
+        if pair.is_of(a, b) { @has_added_miss(before, a, b) } else { @has_same_pair(before, a, b) }
+      }
+    }
+  }
+
+  // An answer ends the round, and its own pair's streak.
+  claim if succeeds and answer is not :skip {
+    every a in @options {
+      every b in @options {
+        @misses(a, b).recent == 0
+          and @misses(a, b).streak == if pair.is_of(a, b) { 0 } else { before.misses(a, b).streak }
       }
     }
   }
@@ -338,7 +319,7 @@ pub fn Study.recommendation(self) -> Text {
 
   proof counts_agree(self)
   proof orders_agree(self)
-  @options[ranking.leader(ranking.scores(@ledger))]
+  @options[ranking.leader_of(@ledger)]
 }
 
 // The option that confidently beats every other, if there is one.
@@ -372,14 +353,14 @@ pub fn Study.circles(self) -> List<Circle> {
   }
 
   // They depend on nothing but the confident wins and the recommendation.
-  spec numbered = Wins.of(@ledger).blocking_circles(ranking.leader(ranking.scores(@ledger)))
+  spec numbered = Wins.of(@ledger).blocking_circles(ranking.leader_of(@ledger))
   claim result.size == numbered.size
   claim every at, circle in numbered {
     result[at].options == circle.map(option => @options[option])
   }
 
   wins = Wins.of(@ledger)
-  leader = ranking.leader(ranking.scores(@ledger))
+  leader = ranking.leader_of(@ledger)
   prove best == @options[leader]
   prove every a, first in @options {
     every b, second in @options { wins.has(a, b) == @confidently_beats(first, second) }
@@ -391,8 +372,8 @@ pub fn Study.circles(self) -> List<Circle> {
 }
 
 // Whether there are enough answers: the recommended option is good enough, or it's confidently
-// beaten and the open pairs can't put another ahead of it. With a margin of 0, a study whose best
-// option ties with any other may never settle.
+// beaten and the open pairs can't put another ahead of it. A study may never settle if a pair is
+// always skipped, or with a margin of 0 if two options tie, even two that aren't the best.
 pub fn Study.is_settled(self) -> Bool {
   claim never panics
   claim terminates
@@ -404,7 +385,7 @@ pub fn Study.is_settled(self) -> Bool {
   claim result == (@is_good_enough(best) or (@is_confidently_beaten(best) and cant_be_overtaken))
 
   proof counts_agree(self)
-  leader = ranking.leader(ranking.scores(@ledger))
+  leader = ranking.leader_of(@ledger)
   prove best == @options[leader]
   proof option_agrees(self, leader)
   prove cant_be_overtaken == every other in 0..@options.size {
@@ -431,7 +412,7 @@ pub fn Study.verdict(self) -> Verdict {
     beaters.size > 0 and beaters == @options.filter(other => @confidently_beats(other, best))
   }
 
-  leader = ranking.leader(ranking.scores(@ledger))
+  leader = ranking.leader_of(@ledger)
   prove best == @options[leader]
   prove @is_settled() == ranking.is_settled(@ledger, leader)
   prove if @is_outright(best) { @is_good_enough(best) }

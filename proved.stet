@@ -121,7 +121,7 @@ pub proof fn only_answers_count(before: Study, after: Study) {
 
 // The other conclusions depend on the margin too, and on nothing else.
 pub proof fn only_answers_and_margin_count(before: Study, after: Study) {
-  require after.has_same_answers(before), identical(after.margin(), before.margin())
+  require after.has_same_answers(before), after.has_same_margin(before)
 
   claim after.is_settled() == before.is_settled()
   claim after.verdict() == before.verdict()
@@ -140,16 +140,10 @@ pub proof fn restoring_loses_nothing(study: Study, restored: Study) {
 
   claim restored.options == study.options
   claim identical(restored.stand_in().confidence, study.stand_in().confidence)
-  claim identical(restored.margin(), study.margin())
+  claim restored.has_same_margin(study)
   claim restored.starting_count() == study.starting_count()
   claim every a in study.options {
-    every b in study.options {
-      a == b
-        or (restored.tally(a, b) == study.tally(a, b)
-          and restored.goes_first(a, b) == study.goes_first(a, b)
-          and restored.misses(a, b) == study.misses(a, b)
-          and restored.has_handed_out(a, b) == study.has_handed_out(a, b))
-    }
+    every b in study.options { restored.has_same_pair(study, a, b) }
   }
 }
 
@@ -249,7 +243,11 @@ pub fn order_alternates_on_copies(edit study: Study, answer: Answer, steps: [Ste
   true
 }
 
-fn peek(take study: Study) -> Pair? { study.next_pair() }
+fn peek(take study: Study) -> Pair? {
+  claim if result is some(pair) { (old study).goes_first(pair.first, pair.second) }
+
+  study.next_pair()
+}
 
 // Withdraws an option, and takes the steps. Whatever they are, no question has it, no report about
 // it is taken, and it's never one of the options again.

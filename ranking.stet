@@ -77,6 +77,13 @@ pub fn leader(scores: [Score]) -> Int {
   best
 }
 
+// The recommended option.
+pub fn leader_of(ledger: Ledger) -> Int {
+  require ledger.size() > 0
+
+  leader(scores(ledger))
+}
+
 // Every option, best first: the leader, then the leader of the rest, and so on.
 pub fn best_first(scores: [Score]) -> List<Int> {
   require not scores.is_empty()

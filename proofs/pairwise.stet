@@ -251,7 +251,7 @@ internal proof fn same_answers_agree(a: Study, b: Study) {
 }
 
 internal proof fn same_margin_agrees(a: Study, b: Study) {
-  require a.has_same_answers(b), identical(a.margin(), b.margin())
+  require a.has_same_answers(b), a.has_same_margin(b)
 
   claim every option in a.options {
     a.is_good_enough(option) == b.is_good_enough(option)
@@ -275,7 +275,7 @@ internal proof fn same_margin_agrees(a: Study, b: Study) {
 
 // The same rows are true of both studies.
 internal proof fn same_rows(a: Study, b: Study) {
-  require a.has_same_answers(b), identical(a.margin(), b.margin())
+  require a.has_same_answers(b), a.has_same_margin(b)
 
   claim a.standings() == b.standings()
 
@@ -286,7 +286,7 @@ internal proof fn same_rows(a: Study, b: Study) {
 }
 
 proof fn same_row(a: Study, b: Study, x: Standing, y: Standing) {
-  require a.has_same_answers(b), identical(a.margin(), b.margin())
+  require a.has_same_answers(b), a.has_same_margin(b)
   require a.is_standing(x), b.is_standing(y), x.option == y.option
 
   claim x == y
@@ -300,7 +300,7 @@ proof fn same_row(a: Study, b: Study, x: Standing, y: Standing) {
 }
 
 internal proof fn same_lists(a: Study, b: Study, option: Str) {
-  require a.has_same_answers(b), identical(a.margin(), b.margin())
+  require a.has_same_answers(b), a.has_same_margin(b)
 
   claim a.options.filter(other => a.confidently_beats(option, other))
     == b.options.filter(other => b.confidently_beats(option, other))
