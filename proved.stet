@@ -93,6 +93,12 @@ pub proof fn settled_is_never_overtaken(study: Study, later: Study, other: Str) 
       b => study.beats(best, b) and not study.is_open(best, b),
       b => later.beats(best, b),
     )
+
+    // A confident loss stays a loss, so it can't be among the later wins.
+    prove every b in study.options {
+      not study.confidently_beats(b, other) or not later.beats(other, b)
+    }
+
     count_at_most(
       study.options,
       b => later.beats(other, b),
