@@ -43,10 +43,17 @@ README.md explains the margin, a level or open pair, and an option that's good e
 - No option can be added once a study starts. Names are compared exactly, and one may be empty.
 - The same calls always give the same questions. Nothing is random.
 - A report isn't matched to a question, so one that's sent twice counts twice.
-- A settled study still takes reports, and they or a smaller margin can unsettle it.
+- A settled study still takes reports, and they or a smaller margin can unsettle it, or reopen
+  a level pair.
 - Each option starts first in about half of the pairs that the study began with. After withdrawals,
   one may start first in all of the pairs that it has left.
+- The attention that a pair has had is its answers, plus its showings and skips since the last of
+  them. Those between one answer in the study and the next count as one, once the next has come.
+- A pair could matter if it's open, and one of its options has more others that haven't confidently
+  beaten it than any option has confident wins. If one of those falls below about an eighth of their
+  average attention, it's asked next.
 - A pair that's decided counts the same toward the choice of questions, however narrow the win.
+- An option's shortfall is 0.5 minus its lowest lower bound, or 0 if that's negative.
 - An estimated chance counts a tie as half a win, and starts from one imaginary win and one
   imaginary loss.
 - The circles that are shown are those that the recommended option is in, or that beat it directly
