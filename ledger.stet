@@ -151,7 +151,7 @@ pub fn Ledger.record(edit self, first: Int, second: Int, answer: Answer) {
   if answer is :skip {
     @entry(first, second).misses.add(@round)
   } else {
-    @entry(first, second).misses.end_streak(@round)
+    @entry(first, second).misses.end_streak()
     @end_round()
   }
 }

@@ -38,10 +38,10 @@ internal fn DatedMisses.add(edit self, round: Size) {
   self = DatedMisses { misses, round }
 }
 
-// Counts an answer about the pair. The streak's last round is taken to be the one that was
-// answered.
-internal fn DatedMisses.end_streak(edit self, round: Size) {
-  Misses { streak, overcome, .. } = @in_round(round)
+// Counts an answer about the pair, which is taken to be for the streak's last round. Only the
+// recent misses can be out of date, and this clears those, so it needn't know which round it is.
+internal fn DatedMisses.end_streak(edit self) {
+  Misses { streak, overcome, .. } = @misses
   total = Size.of(overcome + max(streak - 1, 0)) else panic("no count reaches 2^56")
-  self = DatedMisses { misses: Misses { ..no_misses, overcome: total }, round }
+  @misses = Misses { ..no_misses, overcome: total }
 }

@@ -14,23 +14,22 @@ pub fn Tally.answers(self) -> Int { @wins + @losses + @ties }
 // How many more wins than losses there are, which is negative if there are fewer.
 pub fn Tally.lead(self) -> Int { @wins - @losses }
 
-// How far the estimated chance of being preferred is above 0.5, as a numerator and a denominator.
-// It starts from one imaginary win and one imaginary loss, so that a single answer doesn't make it
-// certain.
-fn Tally.edge(self) -> (Int, Int) { (@lead(), 2 * (@answers() + 2)) }
+// The estimated lead for each answer, as a numerator and a denominator. It starts from one
+// imaginary win and one imaginary loss, so that a single answer doesn't make it certain.
+fn Tally.edge(self) -> (Int, Int) { (@lead(), @answers() + 2) }
 
-// The estimated chance of being preferred, which is 0.5 with no answers.
+// The estimated chance of being preferred, which is 0.5 plus half of the edge.
 pub fn Tally.estimate(self) -> F64 {
-  (edge, parts) = @edge()
-  0.5 + F64(edge) / F64(parts)
+  (lead, answers) = @edge()
+  0.5 + F64(lead) / (2.0 * F64(answers))
 }
 
 // The same chance as a whole number out of `certainty`, rounded down.
 internal fn Tally.whole_estimate(self) -> i128 {
   claim 0 <= result <= certainty
 
-  (edge, parts) = @edge()
-  i128(parts / 2 + edge) * certainty / parts
+  (lead, answers) = @edge()
+  i128(answers + lead) * (certainty / 2) / answers
 }
 
 // The same results, as the other option sees them.
